@@ -1,0 +1,39 @@
+// Addresses on the site. Each has one spelling, so that two can be compared as text.
+import url
+
+pub const max_address_size = 1_000
+
+// The path of a URL, such as /physics/staff.html. One that ends in a slash is also a folder.
+pub type Address = Text where is_address(it)
+
+fn is_address(text: Str) -> Bool {
+  text.starts_with("/") and text.size <= max_address_size and text.bytes.all(c => c is '!'..='~')
+}
+
+// `*` is left out, so that an address is never mistaken for the console's wildcard.
+const unescaped = ascii_set_where(c => c.is_letter() or c.is_digit() or "-._~!$&'()+,;=:@".has(c))
+
+// Reads an address as an editor types it.
+pub fn parse(text: Str) -> Address? {
+  if text.starts_with("//") or text.bytes.any(c => c is '?' | '#' | '\\' | '*') { return none }
+  of_path(text)
+}
+
+// Returns the address that a web server looks up for this path. It resolves `.` and `..`, merges
+// repeated slashes, and escapes exactly the bytes that need it.
+pub fn of_path(path: Str) -> Address? {
+  if not path.starts_with("/") { return none }
+
+  var spelling: Text = "/"
+  for index, segment in url.remove_dot_segments(path).split('/').list() {
+    if index > 0 and not spelling.ends_with("/") { spelling.push('/') }
+
+    // A percent sign that begins no escape, as in 50%-off, stands for itself.
+    decoded = segment.bytes.percent_decode() else copy segment.bytes
+    spelling.add(decoded.percent_encode(unescaped))
+  }
+
+  Address.of(spelling)
+}
+
+pub fn is_folder(address: Str) -> Bool { address.ends_with("/") }

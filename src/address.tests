@@ -1,0 +1,34 @@
+test "an address has one spelling" {
+  for (typed, expected) in [
+    ("/", "/"),
+    ("/Physics/", "/Physics/"),
+    ("/physics", "/physics"),
+    ("/%7eann/%61", "/~ann/a"),
+    ("/zürich", "/z%C3%BCrich"),
+    ("/z%c3%bcrich", "/z%C3%BCrich"),
+    ("/a%2fb", "/a%2Fb"),
+    ("/50%-off", "/50%25-off"),
+    ("/a//b///", "/a/b/"),
+    ("/a/./b/../c", "/a/c"),
+    ("/a/b/%2e%2E", "/a/"),
+    ("/../a", "/a"),
+  ] {
+    expect parse(typed) is some(address) and address == expected
+  }
+}
+
+test "only a path is an address" {
+  expect parse(each("", "a", "//host/a", "https://host/a", "/a?b", "/a#b", "/a\\b", "/a/*")) is none
+}
+
+test "the size limit applies after escaping" {
+  expect parse("/" + "a".repeat(999)) is not none
+  expect parse("/" + "a".repeat(1_000)) is none
+  expect parse("/" + "é".repeat(200)) is none
+}
+
+test "an address that the console prints can be typed back" (pieces: List<u8>) {
+  choices = ["/", ".", "%", "2", "e", "F", "é", "a", "%25", "%2A"]
+  typed = "/" + pieces.map(piece => choices[piece % choices.size]).join("")
+  if of_path(typed) is some(address) { expect parse(address) == some(address) }
+}

@@ -1,0 +1,49 @@
+// A console with no network and no disk, for the tests of the commands.
+import server/saved_state
+import ./commands
+import ./protocol
+import ./queries
+import ./reply
+import ./state { State }
+
+pub type TestConsole { pub state: State = State {} }
+
+// Returns a console that has accepted each line of the script.
+pub fn console_after(script: Str) -> TestConsole {
+  var console = TestConsole {}
+  console.run(script)
+  console
+}
+
+pub fn TestConsole.run(edit self, script: Str) {
+  for line in script.lines() {
+    expect @send(line).lines().last() is some(last) and last.starts_with("OK")
+  }
+}
+
+// Returns the reply, without its final line break.
+pub fn TestConsole.send(edit self, line: Str) -> Text {
+  (@respond(line) catch reason { reply.rejected(reason) }).trim_end()
+}
+
+// Returns the word that follows ERR.
+pub fn TestConsole.rejection(edit self, line: Str) -> Text {
+  response = @send(line)
+  expect response.starts_with("ERR ")
+  response.words().list()[1]
+}
+
+fn TestConsole.respond(edit self, line: Str) -> Text {
+  match protocol.parse(line) {
+    :query(query) => queries.run(@state, query)
+    :command(command) => {
+      var draft = copy @state, tx = saved_state.fake_tx("", Moment.epoch())
+      response = commands.run(edit draft, command)
+      saved_state.run_rules(@state, draft, edit tx)
+      expect tx.broken_rule is none
+      @state = draft
+      response
+    }
+    else => panic("only a real connection handles that")
+  }
+}

@@ -1,0 +1,34 @@
+// A console in which web editors reorganize a site. README.md lists its commands.
+import cli
+import net
+import system
+import tasks
+import server/listener
+import server/saved_state
+import ./state { database }
+import ./talk
+
+data Options is cli.Cli {
+  listen: net.Address,  // where editors connect
+  data: cli.File,       // the folder for the console's data
+}
+
+fn run_listener(address: net.Address) {
+  has_listened = listener.serve(
+    address.host,
+    address.port,
+    talk.options,
+    port => Console.line("listening on {address.line_with_port(port)}"),
+    connection => talk.handle_connection(edit connection),
+    talk.send_goodbye,
+  )
+  if not has_listened { tasks.quit(1) }
+}
+
+fn main() {
+  system.private_file_modes()
+  options = cli.read<Options>("reorganize")
+  with saved_state.Store = database.open_in(options.data.path()) {
+    database.upkeep().run(() => run_listener(options.listen))
+  }
+}

@@ -1,0 +1,51 @@
+// Parses a line into a request.
+import ./address { Address }
+import ./directory { Title }
+import ./rejection { Rejection }
+
+pub type Request = query(Query) | command(Command) | help | quit
+
+pub type Query = tree(folder: Address)
+
+pub type Command = put(page: Address, title: Title)
+
+table Verb | arguments: Str | purpose: Str {
+  tree     | "[folder/]"    | "list a folder's pages and folders"
+  put      | "page title"   | "add a page, or change its title"
+  help     | ""             | "list the commands"
+  quit     | ""             | "close the connection"
+}
+
+pub fn help_lines() -> List<Text> {
+  Verb.all.map(verb => {
+    usage = "{verb.name.upper_ascii()} {verb.arguments}"
+    "help {usage.pad_end(36)} {verb.purpose}"
+  })
+}
+
+pub fn parse(line: [u8]) -> Request {
+  text = line.utf8() else fail Rejection.bad_text
+  if text.chars.any(c => c != '\t' and c.is_unsafe_to_print()) { fail Rejection.bad_text }
+
+  words = text.words().list()
+  first = words.first() else fail Rejection.unknown_command
+  verb = Verb.from_name(first.lower_ascii()) else fail Rejection.unknown_command
+  match (verb, words[1..]) {
+    (:tree, []) => :query(:tree(parse_folder("/")))
+    (:tree, [folder]) => :query(:tree(parse_folder(folder)))
+    (:put, [page, _, ..]) => :command(:put(parse_address(page), parse_title(words[2..])))
+    (:help, []) => :help
+    (:quit, []) => :quit
+    else => fail Rejection.usage
+  }
+}
+
+fn parse_address(word: Str) -> Address { address.parse(word) else fail Rejection.bad_address }
+
+fn parse_folder(word: Str) -> Address {
+  folder = parse_address(word)
+  if not address.is_folder(folder) { fail Rejection.bad_folder }
+  folder
+}
+
+fn parse_title(words: [Str]) -> Title { Title.of(words.join(" ")) else fail Rejection.bad_title }

@@ -1,0 +1,26 @@
+// The commands that only read.
+import ./address { Address }
+import ./protocol { Query }
+import ./reply
+import ./state { State }
+
+// Returns the reply.
+pub fn run(state: State, query: Query) -> Text {
+  match query {
+    :tree(folder) => tree(state, folder)
+  }
+}
+
+// Lists the pages that are directly in a folder, and then each folder in it with its page count.
+fn tree(state: State, folder: Address) -> Text {
+  pages = state.directory.pages_under(folder)
+  var lines = List<Text>(), subfolders = Map<Text, Int>()
+  for (page, title) in pages {
+    (name, below) = page.trim_prefix(folder).cut('/')
+    if below is none { lines.push("page {page} {title}") } else { subfolders.increment(name) }
+  }
+
+  for name, count in subfolders { lines.push("folder {folder}{name}/ {count}") }
+
+  reply.ok(pages.size.with_noun("page", "pages"), lines)
+}

@@ -1,0 +1,13 @@
+// Why a command was rejected. A rejected command changes nothing.
+
+// The client gets "ERR", the case's name and its explanation.
+pub table Rejection | explanation: Str {
+  unknown_command   | "there's no such command; try HELP"
+  usage             | "the arguments don't fit that command; try HELP"
+  bad_text          | "a line has to be UTF-8, with no control characters"
+  too_long          | "the line is too long"
+  bad_address       | "an address is a path such as /physics/staff.html, of up to 1000 bytes"
+  bad_folder        | "a folder's address ends in a slash"
+  bad_title         | "a title has 1 to 300 bytes"
+  full              | "the console has no room for more of those"
+}

@@ -1,0 +1,80 @@
+// Handles one connection. A write gets its reply only once it's on disk, and a read sees only
+// what's on disk.
+import cores
+import error
+import net
+import server/listener
+import server/rules
+import ./commands
+import ./protocol { Command, Query }
+import ./queries
+import ./reply
+import ./state { database }
+
+const max_line_size = 128 << 10
+
+pub const options: listener.Options = listener.Options {
+  idle_timeout: 30m,
+  shutdown_timeout: 10s,
+  files_per_connection: 0,
+  memory_per_connection: 2 * max_line_size,
+}
+
+pub fn handle_connection(edit connection: listener.Connection) {
+  loop {
+    connection.mark_idle()  // A shutdown doesn't wait for a connection that is between requests.
+    line = connection.read_line(max_line_size) catch :too_long {
+      connection.skip_line()
+      connection.send(reply.rejected(:too_long))
+      continue
+    }
+
+    if line.trim().is_empty() { continue }
+    request = protocol.parse(line) catch reason {
+      connection.send(reply.rejected(reason))
+      continue
+    }
+
+    connection.send(match request {
+      :query(query) => answer(query)
+      :command(command) => save(command)
+      :help => reply.ok("commands may be in either case", protocol.help_lines())
+      :quit => return connection.send(reply.ok("goodbye"))
+    })
+  }
+}
+
+// A query may read the whole site, so it runs beside the other connections.
+fn answer(query: Query) -> Text {
+  state = database.state()
+  cores.compute(() => queries.run(state, query)) else fail listener.EndReason.aborted
+}
+
+// Runs a command on a draft of the State, and returns its reply once the edits are on disk.
+fn save(command: Command) -> Text {
+  database.change(rules.no_caller(), (state, tx) => {
+    commands.run(edit state, command) catch reason {
+      tx.rollback()
+      reply.rejected(reason)
+    }
+  }) catch failure {
+    Log.line("can't save a change: {failure}")
+    explain_unsaved(failure)
+  }
+}
+
+fn explain_unsaved(failure: error.Error) -> Text {
+  if failure.had_no_effect() {
+    return "ERR not_saved nothing was changed; the server's log says why\n"
+  }
+
+  "ERR unconfirmed the change may or may not have been saved; look before you repeat it\n"
+}
+
+pub fn send_goodbye(socket: net.Conn, reason: listener.EndReason) {
+  match reason {
+    :full => _ = Net.write(socket, "ERR busy the console is full; try again later\n")
+    :idle => _ = Net.write(socket, "ERR idle the connection was silent for too long\n")
+    :draining | :too_long | :stopped(_) | :closed | :aborted => {}
+  }
+}

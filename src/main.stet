@@ -3,6 +3,7 @@ import cli
 import net
 import system
 import tasks
+import server/config
 import server/listener
 import server/saved_state
 import ./state { database }
@@ -13,13 +14,13 @@ data Options is cli.Cli {
   data: cli.File,       // the folder for the console's data
 }
 
-fn run_listener(address: net.Address) {
+fn run_listener(address: net.Address, editors: config.Tokens) {
   has_listened = listener.serve(
     address.host,
     address.port,
     talk.options,
     port => Console.line("listening on {address.line_with_port(port)}"),
-    connection => talk.handle_connection(edit connection),
+    connection => talk.handle_connection(edit connection, editors),
     talk.send_goodbye,
   )
   if not has_listened { tasks.quit(1) }
@@ -28,7 +29,8 @@ fn run_listener(address: net.Address) {
 fn main() {
   system.private_file_modes()
   options = cli.read<Options>("reorganize")
+  editors = config.tokens_from_env("EDITORS")
   with saved_state.Store = database.open_in(options.data.path()) {
-    database.upkeep().run(() => run_listener(options.listen))
+    database.upkeep().run(() => run_listener(options.listen, editors))
   }
 }

@@ -23,6 +23,12 @@ pub fn help_lines() -> List<Text> {
   })
 }
 
+// Returns the token in a connection's first line.
+pub fn parse_login(line: [u8]) -> Text? {
+  [verb, token] = (try line.utf8()).words().list() else return none
+  if verb.equals_no_case_ascii("login") { token } else { none }
+}
+
 pub fn parse(line: [u8]) -> Request {
   text = line.utf8() else fail Rejection.bad_text
   if text.chars.any(c => c != '\t' and c.is_unsafe_to_print()) { fail Rejection.bad_text }

@@ -3,6 +3,8 @@
 import cores
 import error
 import net
+import server/auth_throttle
+import server/config
 import server/listener
 import server/rules
 import ./commands
@@ -12,15 +14,41 @@ import ./reply
 import ./state { database }
 
 const max_line_size = 128 << 10
+const max_login_size = 1_000
+const login_timeout = 1m
 
 pub const options: listener.Options = listener.Options {
   idle_timeout: 30m,
+  request_read_timeout: 5m,
   shutdown_timeout: 10s,
   files_per_connection: 0,
   memory_per_connection: 2 * max_line_size,
 }
 
-pub fn handle_connection(edit connection: listener.Connection) {
+pub fn handle_connection(edit connection: listener.Connection, editors: config.Tokens) {
+  // Nobody gets to a command without an editor's token.
+  claim before run_session(_) { auth_throttle.verify_token_text returned :valid(_) }
+
+  connection.send(reply.ok("Website Reorganizing Console; send LOGIN and your token"))
+  connection.mark_idle()
+  connection.idle_timeout = login_timeout
+
+  // Anything but the right token closes the connection, since it may be some other protocol.
+  token = protocol.parse_login(connection.read_line(max_login_size))
+    else return connection.send("ERR denied send LOGIN and your token first\n")
+
+  match auth_throttle.verify_token_text(connection.socket, token, editors) {
+    :valid(editor) => {
+      connection.idle_timeout = options.idle_timeout
+      connection.send(reply.ok("hello {editor}; HELP lists the commands"))
+      run_session(edit connection)
+    }
+    :invalid => connection.send("ERR denied that isn't an editor's token\n")
+    :try_later => connection.send("ERR busy too many wrong tokens; try again later\n")
+  }
+}
+
+fn run_session(edit connection: listener.Connection) {
   loop {
     connection.mark_idle()  // A shutdown doesn't wait for a connection that is between requests.
     line = connection.read_line(max_line_size) catch :too_long {

@@ -1,0 +1,87 @@
+import url
+
+const hosts: List<Host> = ["www.example.edu", "example.edu:8080"]
+
+test "a link is resolved as a browser would" {
+  for (href, expected) in [
+    ("g", "/b/c/g"),
+    ("./g/", "/b/c/g/"),
+    ("/g", "/g"),
+    ("?y", "/b/c/d"),
+    ("#s", "/b/c/d"),
+    ("g?y/../x#s/../x", "/b/c/g"),
+    (".", "/b/c/"),
+    ("..", "/b/"),
+    ("../../../g", "/g"),
+    ("%2e%2e/zürich", "/b/z%C3%BCrich"),
+    ("..//g", "/b/g"),
+    ("//www.example.edu/g", "/g"),
+    ("HTTPS://WWW.example.edu:443", "/"),
+    ("http://example.edu:8080/g", "/g"),
+  ] {
+    expect target(href, "/b/c/d", hosts) is some(found) and found == expected
+  }
+}
+
+test "a link to another host, port or scheme leaves the site" {
+  href = each(
+    "https://other.edu/g",
+    "//www.example.edu.evil.com/g",
+    "https://www.example.edu@evil.com/g",
+    "https://www.example.edu:8443/g",
+    "http://example.edu/g",
+    "ftp://www.example.edu/g",
+    "mailto:ann@example.edu",
+  )
+  expect is_acceptable(href, "/a") and target(href, "/a", hosts) is none
+}
+
+test "an href that browsers disagree on, or that leads to no address, isn't accepted" {
+  expect not is_acceptable(each("a\\b", "http:g", "///g"), "/a")
+  expect is_acceptable("g".repeat(999), "/a") and not is_acceptable("g".repeat(999), "/a/")
+  expect not is_acceptable("?" + "g".repeat(2_000), "/a")
+}
+
+test "a rewritten link keeps its style, query and fragment" {
+  expect aimed_at("old?x=/#top", "/a/b/page", "/a/c/new", hosts) == "../c/new?x=/#top"
+  expect aimed_at("/old#a?b", "/a/b/page", "/a/c/new", hosts) == "/a/c/new#a?b"
+  expect aimed_at("//www.example.edu?q", "/a", "/home", hosts) == "//www.example.edu/home?q"
+  expect aimed_at("http://www.example.edu/", "/a", "/b/", hosts) == "http://www.example.edu/b/"
+  expect aimed_at("old", "/a/page", "/a/", hosts) == "./"
+  expect aimed_at("old", "/a/page", "/a", hosts) == "../a"
+  expect aimed_at("old", "/a/page", "/a/talk:2", hosts) == "./talk:2"
+  expect aimed_at("./x/../new", "/a/page", "/a/new", hosts) == "./x/../new"
+}
+
+// Every address of up to three segments, from a few awkward ones.
+fn small_addresses() -> List<Address> {
+  segments = ["", "/a", "/ab", "/a:b", "/%2F", "/..."]
+  var found = Set<Address>()
+  for a in segments {
+    for b in segments {
+      for c in ["", "/", "/a", "/a/"] { found.add(address.of_path("/{a}{b}{c}") else panic("bad")) }
+    }
+  }
+
+  found.keys()
+}
+
+test "the URL library agrees on where every rewritten link leads" {
+  addresses = small_addresses()
+  href = each("x?q#f", "/x?q#f", "https://www.example.edu/x?q#f", "?q#f")
+  for page in addresses {
+    for wanted in addresses {
+      rewritten = aimed_at(href, page, wanted, hosts)
+      expect url.resolve("https://www.example.edu{page}", rewritten) is some(reached)
+        and reached == "https://www.example.edu{wanted}?q#f"
+    }
+  }
+}
+
+test "any link within the site can be aimed at any address" (pieces: List<u8>, to: List<u8>) {
+  choices = ["/", "..", "a", ":", "?", "#", "%", "@", "*", "é", "http://", "www.example.edu"]
+  href = pieces.map(piece => choices[piece % choices.size]).join("")
+  path = "/" + to.map(piece => choices[piece % choices.size]).join("")
+  wanted = address.of_path(path) else return
+  if target(href, "/a/b", hosts) is not none { _ = aimed_at(href, "/c/d/e", wanted, hosts) }
+}

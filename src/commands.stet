@@ -11,5 +11,9 @@ pub fn run(edit state: State, command: Command) -> Text {
       state.directory.put_page(page, title)
       reply.ok("saved {page}")
     }
+    :former(address, successor) => {
+      state.directory.add_former(address, successor)
+      reply.ok("saved {address}")
+    }
   }
 }

@@ -5,15 +5,18 @@ import ./rejection { Rejection }
 
 pub type Request = query(Query) | command(Command) | help | quit
 
-pub type Query = tree(folder: Address)
+pub type Query = tree(folder: Address) | find(address: Address) | redirects
 
-pub type Command = put(page: Address, title: Title)
+pub type Command = put(page: Address, title: Title) | former(address: Address, successor: Address?)
 
-table Verb | arguments: Str | purpose: Str {
-  tree     | "[folder/]"    | "list a folder's pages and folders"
-  put      | "page title"   | "add a page, or change its title"
-  help     | ""             | "list the commands"
-  quit     | ""             | "close the connection"
+table Verb  | arguments: Str      | purpose: Str {
+  tree      | "[folder/]"         | "list a folder's pages and folders"
+  find      | "address"           | "say what a visitor finds at an address"
+  redirects | ""                  | "print the redirect table"
+  put       | "page title"        | "add a page, or change its title"
+  former    | "address page|GONE" | "record a redirect from before the console"
+  help      | ""                  | "list the commands"
+  quit      | ""                  | "close the connection"
 }
 
 pub fn help_lines() -> List<Text> {
@@ -39,7 +42,11 @@ pub fn parse(line: [u8]) -> Request {
   match (verb, words[1..]) {
     (:tree, []) => :query(:tree(parse_folder("/")))
     (:tree, [folder]) => :query(:tree(parse_folder(folder)))
+    (:find, [wanted]) => :query(:find(parse_address(wanted)))
+    (:redirects, []) => :query(:redirects)
     (:put, [page, _, ..]) => :command(:put(parse_address(page), parse_title(words[2..])))
+    (:former, [former, successor]) =>
+      :command(:former(parse_address(former), parse_successor(successor)))
     (:help, []) => :help
     (:quit, []) => :quit
     else => fail Rejection.usage
@@ -47,6 +54,10 @@ pub fn parse(line: [u8]) -> Request {
 }
 
 fn parse_address(word: Str) -> Address { address.parse(word) else fail Rejection.bad_address }
+
+fn parse_successor(word: Str) -> Address? {
+  if word.equals_no_case_ascii("gone") { none } else { parse_address(word) }
+}
 
 fn parse_folder(word: Str) -> Address {
   folder = parse_address(word)

@@ -8,6 +8,14 @@ import ./state { State }
 pub fn run(state: State, query: Query) -> Text {
   match query {
     :tree(folder) => tree(state, folder)
+    :find(address) => {
+      entry = state.directory.entries.get(address) else return reply.ok("{address} was never used")
+      reply.ok("found", [reply.entry_line(address, entry)])
+    }
+    :redirects => {
+      lines = reply.redirect_table(state.directory)
+      reply.ok(lines.size.with_noun("former address", "former addresses"), lines)
+    }
   }
 }
 
@@ -17,7 +25,11 @@ fn tree(state: State, folder: Address) -> Text {
   var lines = List<Text>(), subfolders = Map<Text, Int>()
   for (page, title) in pages {
     (name, below) = page.trim_prefix(folder).cut('/')
-    if below is none { lines.push("page {page} {title}") } else { subfolders.increment(name) }
+    if below is none {
+      lines.push(reply.entry_line(page, :live(title)))
+    } else {
+      subfolders.increment(name)
+    }
   }
 
   for name, count in subfolders { lines.push("folder {folder}{name}/ {count}") }

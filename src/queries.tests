@@ -27,3 +27,34 @@ test "another spelling of an address is the same page" {
   var console = console_after("PUT /~ann Old\nPUT /%7Eann New")
   expect console.send("TREE") == "page /~ann New\nOK 1 page"
 }
+
+test "an old chain of redirects is recorded as single hops" {
+  var console = console_after("""
+    PUT /new New
+    FORMER /older /new
+    FORMER /oldest /older
+    FORMER /closed GONE
+    FORMER /closed-earlier /closed
+    """)
+  expect console.send("REDIRECTS") == """
+    gone /closed
+    gone /closed-earlier
+    redirect /older /new
+    redirect /oldest /new
+    OK 4 former addresses
+    """
+  expect console.send("FIND /oldest") == "redirect /oldest /new\nOK found"
+  expect console.send("FIND /new") == "page /new New\nOK found"
+  expect console.send("FIND /other") == "OK /other was never used"
+  expect console.send("TREE") == "page /new New\nOK 1 page"
+}
+
+test "the inventory never reuses an address, or redirects to nowhere" {
+  var console = console_after("PUT /a A\nFORMER /old /a\nFORMER /closed GONE")
+  for line in ["PUT /old B", "PUT /closed B", "FORMER /a GONE", "FORMER /%6Fld GONE"] {
+    expect console.rejection(line) == "taken"
+  }
+
+  expect console.rejection("FORMER /x /nowhere") == "no_page"
+  expect console.rejection("FORMER /x /x") == "no_page"
+}

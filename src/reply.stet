@@ -1,5 +1,7 @@
 // A reply is any number of lines of data, and then one line that begins with OK or ERR. A line of
 // data begins with a lower-case word, so it can't be taken for the last line.
+import ./address { Address }
+import ./directory { Directory, Entry }
 import ./rejection { Rejection }
 
 pub fn ok(summary: Str, lines: [Text] = []) -> Text {
@@ -10,3 +12,22 @@ pub fn ok(summary: Str, lines: [Text] = []) -> Text {
 }
 
 pub fn rejected(reason: Rejection) -> Text { "ERR {reason.name} {reason.explanation}\n" }
+
+// The line for an address. A former address's is its line in the redirect table.
+pub fn entry_line(address: Address, entry: Entry) -> Text {
+  match entry {
+    :live(title) => "page {address} {title}"
+    :moved(page) | :replaced(page) => "redirect {address} {page}"
+    :gone => "gone {address}"
+  }
+}
+
+pub fn redirect_table(directory: Directory) -> List<Text> {
+  var lines = List<Text>()
+  for row in directory.entries.all() {
+    entry = row.value()
+    if entry is not :live(_) { lines.push(entry_line(row.key(), entry)) }
+  }
+
+  lines
+}

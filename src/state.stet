@@ -10,5 +10,28 @@ pub State is store.Tables
 pub const database = saved_state.Database<State>.new()
 
 pub State is saved_state.Stored {
-  fn rules(_before: State, _after: State, edit _tx: saved_state.Tx) {}
+  // This runs after every change, and nothing is saved if a rule is broken.
+  fn rules(before: State, after: State, edit tx: saved_state.Tx) {
+    entries = after.directory.entries
+
+    is_remembered =
+      entries.all_changes(before.directory.entries, (_, _, entry) => entry is not none)
+    tx.guard_rule("no address is ever forgotten", is_remembered)
+
+    is_one_hop = entries.all_changes(before.directory.entries, (address, _, entry) => match entry {
+      some(:live(_)) => true
+      some(:moved(page) | :replaced(page)) if entries.get(page) is not some(:live(_)) => false
+      else => entries.count_by(it => it.redirect, address) == 0
+    })
+
+    tx.guard_rule("every redirect ends at a live page", is_one_hop)
+
+    // The same two rules are proved of every command, leaving out the tests that break them.
+    if not tx.skips_proof {
+      proved require after.directory.remembers(before.directory)
+      proved require if before.directory.is_one_hop() { after.directory.is_one_hop() }
+    }
+  }
 }
+
+pub proof fn new_state_is_one_hop() { claim State {}.directory.is_one_hop() }

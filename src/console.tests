@@ -1,10 +1,13 @@
 // A console with no network and no disk, for the tests of the commands.
 import server/saved_state
 import ./commands
+import ./href { Host }
 import ./protocol
 import ./queries
 import ./reply
 import ./state { State }
+
+const hosts: List<Host> = ["example.edu"]
 
 pub type TestConsole { pub state: State = State {} }
 
@@ -35,7 +38,7 @@ pub fn TestConsole.rejection(edit self, line: Str) -> Text {
 
 fn TestConsole.respond(edit self, line: Str) -> Text {
   match protocol.parse(line) {
-    :query(query) => queries.run(@state, query)
+    :query(query) => queries.run(@state, query, hosts)
     :command(command) => {
       var draft = copy @state, tx = saved_state.fake_tx("", Moment.epoch())
       response = commands.run(edit draft, command)

@@ -6,21 +6,25 @@ import tasks
 import server/config
 import server/listener
 import server/saved_state
+import ./href { Host }
 import ./state { database }
 import ./talk
+
+type Hosts = List<Host> where it.size > 0, "is required"
 
 data Options is cli.Cli {
   listen: net.Address,  // where editors connect
   data: cli.File,       // the folder for the console's data
+  host: Hosts,          // a name in the site's absolute links; repeat it for each one
 }
 
-fn run_listener(address: net.Address, editors: config.Tokens) {
+fn run_listener(address: net.Address, editors: config.Tokens, hosts: [Host]) {
   has_listened = listener.serve(
     address.host,
     address.port,
     talk.options,
     port => Console.line("listening on {address.line_with_port(port)}"),
-    connection => talk.handle_connection(edit connection, editors),
+    connection => talk.handle_connection(edit connection, editors, hosts),
     talk.send_goodbye,
   )
   if not has_listened { tasks.quit(1) }
@@ -31,6 +35,6 @@ fn main() {
   options = cli.read<Options>("reorganize")
   editors = config.tokens_from_env("EDITORS")
   with saved_state.Store = database.open_in(options.data.path()) {
-    database.upkeep().run(() => run_listener(options.listen, editors))
+    database.upkeep().run(() => run_listener(options.listen, editors, options.host))
   }
 }

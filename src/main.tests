@@ -8,10 +8,14 @@ with scenarios
 // Starts the server, with Ann signed in on the connection "ann".
 fn with_server(scenario: fn()) {
   editors = "EDITORS=ann:ann-0123456789abcdef,bob:bob-0123456789abcdef"
-  scenarios.run(main, settings: ["--listen", "127.0.0.1:8090", "--data", "data", editors], () => {
-    sign_in("ann")
-    scenario()
-  })
+  scenarios.run(
+    main,
+    settings: ["--listen", "127.0.0.1:8090", "--data", "data", "--host", "example.edu", editors],
+    () => {
+      sign_in("ann")
+      scenario()
+    },
+  )
 }
 
 // Opens a connection, which has the editor's name.

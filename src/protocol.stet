@@ -5,15 +5,22 @@ import ./rejection { Rejection }
 
 pub type Request = query(Query) | command(Command) | help | quit
 
-pub type Query = tree(folder: Address) | find(address: Address) | redirects
+pub type Query = tree(folder: Address) | show(page: Address) | find(address: Address) | redirects
 
-pub type Command = put(page: Address, title: Title) | former(address: Address, successor: Address?)
+pub type Command =
+  | put(page: Address, title: Title)
+  | links(page: Address, hrefs: List<Text>)
+  | referrers(address: Address, urls: List<Text>)
+  | former(address: Address, successor: Address?)
 
 table Verb  | arguments: Str      | purpose: Str {
   tree      | "[folder/]"         | "list a folder's pages and folders"
+  show      | "page"              | "show a page, its links and what leads to it"
   find      | "address"           | "say what a visitor finds at an address"
   redirects | ""                  | "print the redirect table"
   put       | "page title"        | "add a page, or change its title"
+  links     | "page [href ...]"   | "replace the links on a page"
+  referrers | "address [url ...]" | "replace the other sites' pages that link to an address"
   former    | "address page|GONE" | "record a redirect from before the console"
   help      | ""                  | "list the commands"
   quit      | ""                  | "close the connection"
@@ -42,9 +49,12 @@ pub fn parse(line: [u8]) -> Request {
   match (verb, words[1..]) {
     (:tree, []) => :query(:tree(parse_folder("/")))
     (:tree, [folder]) => :query(:tree(parse_folder(folder)))
+    (:show, [page]) => :query(:show(parse_address(page)))
     (:find, [wanted]) => :query(:find(parse_address(wanted)))
     (:redirects, []) => :query(:redirects)
     (:put, [page, _, ..]) => :command(:put(parse_address(page), parse_title(words[2..])))
+    (:links, [page, ..]) => :command(:links(parse_address(page), owned(words[2..])))
+    (:referrers, [to, ..]) => :command(:referrers(parse_address(to), owned(words[2..])))
     (:former, [former, successor]) =>
       :command(:former(parse_address(former), parse_successor(successor)))
     (:help, []) => :help
@@ -66,3 +76,5 @@ fn parse_folder(word: Str) -> Address {
 }
 
 fn parse_title(words: [Str]) -> Title { Title.of(words.join(" ")) else fail Rejection.bad_title }
+
+fn owned(words: [Str]) -> List<Text> { words.map(word => copy word) }

@@ -1,13 +1,17 @@
 // The commands that only read.
 import ./address { Address }
+import ./href { Host }
+import ./links { Link }
 import ./protocol { Query }
+import ./rejection { Rejection }
 import ./reply
 import ./state { State }
 
 // Returns the reply.
-pub fn run(state: State, query: Query) -> Text {
+pub fn run(state: State, query: Query, hosts: [Host]) -> Text {
   match query {
     :tree(folder) => tree(state, folder)
+    :show(page) => show(state, page, hosts)
     :find(address) => {
       entry = state.directory.entries.get(address) else return reply.ok("{address} was never used")
       reply.ok("found", [reply.entry_line(address, entry)])
@@ -35,4 +39,32 @@ fn tree(state: State, folder: Address) -> Text {
   for name, count in subfolders { lines.push("folder {folder}{name}/ {count}") }
 
   reply.ok(pages.size.with_noun("page", "pages"), lines)
+}
+
+fn show(state: State, page: Address, hosts: [Host]) -> Text {
+  some(:live(title)) = state.directory.entries.get(page) else fail Rejection.no_page
+  var lines: List<Text> = [reply.entry_line(page, :live(title))]
+  for link in state.links.on_page(page) {
+    lines.push("link {link.href} {outcome(state, link, hosts)}")
+  }
+
+  inbound = state.links.inbound(page, state.directory, hosts)
+  for link in inbound.links { lines.push("from {link.page} {link.href}") }
+
+  for referrer in inbound.referrers { lines.push("referrer {referrer.url} {referrer.address}") }
+
+  for former in inbound.former_addresses { lines.push("former {former}") }
+
+  reply.ok("found", lines)
+}
+
+// What happens to a visitor who follows a link.
+fn outcome(state: State, link: Link, hosts: [Host]) -> Text {
+  target = href.target(link.href, link.page, hosts) else return "outside"
+  match state.directory.entries.get(target) {
+    some(:live(_)) => "reaches {target}"
+    some(:moved(page) | :replaced(page)) => "redirects {page}"
+    some(:gone) => "gone {target}"
+    none => "unknown {target}"
+  }
 }

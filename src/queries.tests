@@ -58,3 +58,44 @@ test "the inventory never reuses an address, or redirects to nowhere" {
   expect console.rejection("FORMER /x /nowhere") == "no_page"
   expect console.rejection("FORMER /x /x") == "no_page"
 }
+
+test "SHOW resolves a page's links, and finds all that leads to it" {
+  var console = console_after("""
+    PUT /a/ A
+    PUT /a/b B
+    FORMER /old /a/b
+    FORMER /closed GONE
+    LINKS /a/ b ../old#top https://example.edu/a/b https://other.edu/a/b
+    LINKS /a/b ./ /closed /old logo.png mailto:b@example.edu ./
+    REFERRERS /old https://news.org/story
+    """)
+  expect console.send("SHOW /a/b") == """
+    page /a/b B
+    link ./ reaches /a/
+    link /closed gone /closed
+    link /old redirects /a/b
+    link logo.png unknown /a/logo.png
+    link mailto:b@example.edu outside
+    from /a/ b
+    from /a/ https://example.edu/a/b
+    from /a/ ../old#top
+    from /a/b /old
+    referrer https://news.org/story /old
+    former /old
+    OK found
+    """
+
+  console.run("LINKS /a/\nLINKS /a/b /a/\nREFERRERS /old")
+  expect console.send("SHOW /a/b") == "page /a/b B\nlink /a/ reaches /a/\nformer /old\nOK found"
+}
+
+test "links are checked as they're recorded" {
+  var console = console_after("PUT /a A\nFORMER /old /a\nLINKS /a kept")
+  for line in ["LINKS /old x", "REFERRERS /b https://news.org/", "SHOW /old"] {
+    expect console.rejection(line) == "no_page"
+  }
+
+  expect console.rejection("LINKS /a x a\\b") == "bad_link"
+  expect console.rejection("REFERRERS /a news.org") == "bad_referrer"
+  expect console.send("SHOW /a").contains("link kept ")
+}

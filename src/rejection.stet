@@ -9,6 +9,8 @@ pub table Rejection | explanation: Str {
   bad_address       | "an address is a path such as /physics/staff.html, of up to 1000 bytes"
   bad_folder        | "a folder's address ends in a slash"
   bad_title         | "a title has 1 to 300 bytes"
+  bad_link          | "an href is a URL of up to 2000 bytes, and a relative one leads to an address"
+  bad_referrer      | "a referrer is an http or https URL of up to 2000 bytes"
   no_page           | "there's no live page at that address"
   taken             | "that's already a page's current or former address"
   full              | "the console has no room for more of those"

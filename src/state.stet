@@ -2,8 +2,9 @@
 import server/saved_state
 import server/store
 import ./directory { Directory }
+import ./links { Links }
 
-pub type State { pub directory: Directory = Directory() }
+pub type State { pub directory: Directory = Directory(), pub links: Links = Links() }
 
 pub State is store.Tables
 

@@ -8,6 +8,7 @@ import server/config
 import server/listener
 import server/rules
 import ./commands
+import ./href { Host }
 import ./protocol { Command, Query }
 import ./queries
 import ./reply
@@ -25,9 +26,13 @@ pub const options: listener.Options = listener.Options {
   memory_per_connection: 2 * max_line_size,
 }
 
-pub fn handle_connection(edit connection: listener.Connection, editors: config.Tokens) {
+pub fn handle_connection(
+  edit connection: listener.Connection,
+  editors: config.Tokens,
+  hosts: [Host],
+) {
   // Nobody gets to a command without an editor's token.
-  claim before run_session(_) { auth_throttle.verify_token_text returned :valid(_) }
+  claim before run_session(_, _) { auth_throttle.verify_token_text returned :valid(_) }
 
   connection.send(reply.ok("Website Reorganizing Console; send LOGIN and your token"))
   connection.mark_idle()
@@ -41,14 +46,14 @@ pub fn handle_connection(edit connection: listener.Connection, editors: config.T
     :valid(editor) => {
       connection.idle_timeout = options.idle_timeout
       connection.send(reply.ok("hello {editor}; HELP lists the commands"))
-      run_session(edit connection)
+      run_session(edit connection, hosts)
     }
     :invalid => connection.send("ERR denied that isn't an editor's token\n")
     :try_later => connection.send("ERR busy too many wrong tokens; try again later\n")
   }
 }
 
-fn run_session(edit connection: listener.Connection) {
+fn run_session(edit connection: listener.Connection, hosts: [Host]) {
   loop {
     connection.mark_idle()  // A shutdown doesn't wait for a connection that is between requests.
     line = connection.read_line(max_line_size) catch :too_long {
@@ -64,7 +69,7 @@ fn run_session(edit connection: listener.Connection) {
     }
 
     connection.send(match request {
-      :query(query) => answer(query)
+      :query(query) => answer(query, hosts)
       :command(command) => save(command)
       :help => reply.ok("commands may be in either case", protocol.help_lines())
       :quit => return connection.send(reply.ok("goodbye"))
@@ -73,9 +78,10 @@ fn run_session(edit connection: listener.Connection) {
 }
 
 // A query may read the whole site, so it runs beside the other connections.
-fn answer(query: Query) -> Text {
+fn answer(query: Query, hosts: [Host]) -> Text {
   state = database.state()
-  cores.compute(() => queries.run(state, query)) else fail listener.EndReason.aborted
+  cores.compute(() => queries.run(state, query, hosts) catch reason { reply.rejected(reason) })
+    else fail listener.EndReason.aborted
 }
 
 // Runs a command on a draft of the State, and returns its reply once the edits are on disk.

@@ -1,6 +1,7 @@
 // Every address that the site has ever had, and what a visitor finds there.
 import server/store
 import ./address { Address }
+import ./plan { Plan, Step }
 import ./rejection { Rejection }
 
 const max_addresses = 500_000
@@ -105,4 +106,156 @@ pub fn Directory.add_former(edit self, address: Address, successor: Address?) {
 fn Directory.check_can_add(self, address: Address) {
   if @entries.has(address) { fail Rejection.taken }
   if @entries.size() >= max_addresses { fail Rejection.full }
+}
+
+// ## Reorganizing
+
+// Why a page's step can't be carried out.
+pub type Conflict =
+  | not_live
+  | occupied(to: Address)                   // A page that isn't leaving is there.
+  | contested(to: Address, rival: Address)  // Another page is moving there too.
+  | takeover(of: Address)                   // It's another page's, and no editor has agreed.
+  | no_successor(successor: Address)        // That isn't a live page.
+  | successor_leaves(successor: Address)    // That page is being merged or retired too.
+
+pub fn Directory.conflict(self, plan: Plan, page: Address, step: Step) -> Conflict? {
+  if not @is_live(page) { return :not_live }
+  if step is :move(to, may_take_over) {
+    if @is_live(to) and not plan.steps.has(to) { return :occupied(to) }
+    if plan.arrivals.get(to) is some(rival) and rival != page { return :contested(to, rival) }
+    if @is_anothers(to, page) and not may_take_over { return :takeover(to) }
+  }
+
+  if step.successor() is some(successor) {
+    if not @is_live(successor) { return :no_successor(successor) }
+    if not plan.keeps(successor) { return :successor_leaves(successor) }
+  }
+
+  none
+}
+
+// Whether an address is the current or former address of some page other than this one.
+pub fn Directory.is_anothers(self, address: Address, page: Address) -> Bool {
+  @entries.get(address) is some(entry) and entry != :moved(page)
+}
+
+// What an address that no page moves to holds afterwards.
+pub fn Entry.after(self, plan: Plan, address: Address) -> Entry {
+  page = if self is :live(_) { address } else { @redirect() else return :gone }
+  step = plan.steps.get(page) else return self
+  home = plan.home_of(page) else return :gone
+  if step is :move(_, _) and self is not :replaced(_) { :moved(home) } else { :replaced(home) }
+}
+
+spec fn Directory.leads_to(self, address: Address) -> Address? {
+  match @entries.row(address) {
+    some(:live(_)) => address
+    some(:moved(page) | :replaced(page)) => page
+    some(:gone) | none => none
+  }
+}
+
+pub fn Directory.reorganize(edit self, plan: Plan) {
+  claim if succeeds and (old self).is_one_hop() { @is_one_hop() }
+  claim @remembers(old self)
+
+  // Unless an editor agreed to its takeover, an address goes on leading to the same page or that
+  // page's chosen successor, and one that was gone stays gone.
+  claim if succeeds {
+    every address: Address {
+      if (old @entries).row(address) is not none and not plan.allows_takeover_of(address) {
+        @leads_to(address)
+          == if (old self).leads_to(address) is some(page) { plan.promised(page) } else { none }
+      }
+    }
+  }
+
+  // Wherever a page's visitors are promised to end up, there's a live page.
+  claim if succeeds {
+    every page: Address {
+      if (old @entries).row(page) is some(:live(_)) and plan.promised(page) is some(home) {
+        @entries.row(home) is some(:live(_))
+      }
+    }
+  }
+
+  // Even with a takeover, no page is overwritten. One that stays keeps its address, and one that
+  // moves has its destination to itself.
+  claim if succeeds {
+    every page: Address {
+      if (old @entries).row(page) is some(:live(title)) and not plan.steps.has(page) {
+        @entries.row(page) == some(:live(title)) and not plan.arrivals.has(page)
+      }
+    }
+  }
+
+  claim if succeeds {
+    every page, step in plan.steps {
+      if step is :move(to, _) {
+        @entries.row(to) == (old @entries).row(page) and plan.arrivals.get(to) == some(page)
+      }
+    }
+  }
+
+  if plan.steps.any((page, step) => @conflict(plan, page, step) is not none) {
+    fail Rejection.blocked
+  }
+
+  before = copy self
+  @redirect_leavers(plan)
+  @place_arrivals(plan, before)
+  if @entries.size() > max_addresses { fail Rejection.full }
+}
+
+fn Directory.redirect_leavers(edit self, plan: Plan) {
+  claim every address: Address {
+    @entries.row(address)
+      == if (old @entries).row(address) is some(entry) {
+        some(entry.after(plan, address))
+      } else {
+        none
+      }
+  }
+
+  before = copy @entries
+  addresses = before.all().keys()
+  for done, address in addresses {
+    invariant every other: Address {
+      @entries.row(other)
+        == if before.row(other) is some(entry) and addresses[..done].has(other) {
+          some(entry.after(plan, other))
+        } else {
+          before.row(other)
+        }
+    }
+
+    entry = before.get(address) else panic("the address came from this table")
+    updated = entry.after(plan, address)
+    if updated != entry { @entries.put(address, updated) }
+  }
+}
+
+fn Directory.place_arrivals(edit self, plan: Plan, before: Directory) {
+  claim every address: Address {
+    @entries.row(address)
+      == if plan.arrivals.get(address) is some(page) {
+        before.entries.row(page)
+      } else {
+        (old @entries).row(address)
+      }
+  }
+
+  for to, page in plan.arrivals {
+    invariant every address: Address {
+      @entries.row(address)
+        == if plan.arrivals.get(address) is some(from) and not _rest.has(address) {
+          before.entries.row(from)
+        } else {
+          (old @entries).row(address)
+        }
+    }
+
+    @entries.put(to, before.entries.get(page) else panic("a page that moves is live"))
+  }
 }

@@ -13,5 +13,6 @@ pub table Rejection | explanation: Str {
   bad_referrer      | "a referrer is an http or https URL of up to 2000 bytes"
   no_page           | "there's no live page at that address"
   taken             | "that's already a page's current or former address"
+  blocked           | "the change set has problems or open questions; see REVIEW"
   full              | "the console has no room for more of those"
 }

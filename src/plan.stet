@@ -1,0 +1,72 @@
+// What a reorganization does to each page. Its steps all happen at once, so every page in them is
+// named by the address that it has beforehand.
+import ./address { Address }
+
+pub type Successor = undecided | gone | page(Address)
+
+pub type Step =
+  | move(to: Address, may_take_over: Bool)
+  | merge(into: Address)  // The page's links go with its content into the other page.
+  | retire(Successor)     // The page's links go away with it.
+
+pub fn Step.destination(self) -> Address? {
+  if self is :move(to, _) { to } else { none }
+}
+
+// The other page that this page's visitors are sent to.
+pub fn Step.successor(self) -> Address? {
+  if self is :merge(page) | :retire(:page(page)) { page } else { none }
+}
+
+pub type Plan {
+  pub readonly steps: Map<Address, Step>,
+  pub readonly arrivals: Map<Address, Address>,  // for each destination, a page that moves to it
+}
+  claim every to, page in @arrivals { @steps.get(page)?.destination() == some(to) }
+  claim every _, step in @steps {
+    if step is :move(to, _) { @arrivals.has(to) }
+  }
+
+pub fn Plan.new(take steps: Map<Address, Step>) -> Plan {
+  claim result.steps == steps
+
+  var arrivals = Map<Address, Address>()
+  for page, step in steps {
+    if step is :move(to, _) and not arrivals.has(to) { arrivals[to] = page }
+  }
+
+  Plan { steps, arrivals }
+}
+
+// Where a page's visitors belong afterwards, in the spec's words: at the same page or at its chosen
+// successor, wherever that is by then. It's none if the page is gone.
+pub spec fn Plan.promised(self, page: Address) -> Address? {
+  match @steps.get(page) {
+    none => page
+    some(:move(to, _)) => to
+    some(:merge(successor) | :retire(:page(successor))) => if @steps.get(successor)
+        is some(:move(to, _)) {
+      to
+    } else {
+      successor
+    }
+    some(:retire(:gone | :undecided)) => none
+  }
+}
+
+// Whether an editor has said that a move may take this address over.
+pub spec fn Plan.allows_takeover_of(self, address: Address) -> Bool {
+  any _, step in @steps { step is :move(to, true) and to == address }
+}
+
+pub fn Plan.home_of(self, page: Address) -> Address? {
+  claim result == @promised(page)
+
+  step = @steps.get(page) else return page
+  if step is :move(to, _) { return to }
+  successor = try step.successor()
+  @steps.get(successor)?.destination() else successor
+}
+
+// Whether a page is still a page afterwards, at its own address or another.
+pub fn Plan.keeps(self, page: Address) -> Bool { @steps.get(page) is none | some(:move(_, _)) }

@@ -1,12 +1,15 @@
 // The commands that write. Each one edits a draft of the State, which is discarded if the command
 // is rejected, so a command doesn't have to undo its earlier edits.
+import ./change_sets { ChangeSet }
 import ./protocol { Command }
 import ./rejection { Rejection }
 import ./reply
+import ./session { Session }
+import ./staging
 import ./state { State }
 
 // Returns the reply.
-pub fn run(edit state: State, command: Command) -> Text {
+pub fn run(edit state: State, edit session: Session, command: Command) -> Text {
   match command {
     :put(page, title) => {
       state.directory.put_page(page, title)
@@ -25,6 +28,29 @@ pub fn run(edit state: State, command: Command) -> Text {
     :former(address, successor) => {
       state.directory.add_former(address, successor)
       reply.ok("saved {address}")
+    }
+    :open(title) => {
+      id = state.change_sets.add(ChangeSet { title, opened_by: session.editor })
+      session.selected = id
+      reply.ok("working in change set {id}")
+    }
+    :resume(id) => {
+      state.change_sets.check_open(id)
+      session.selected = id
+      reply.ok("working in change set {id}")
+    }
+    :discard => {
+      state.change_sets.discard(session.change_id())
+      reply.ok("discarded change set {session.change_id()}")
+    }
+    :stage(instruction) => {
+      steps = staging.stage(edit state, session.change_id(), instruction)
+      lines = steps.map(((page, step)) => reply.step_line(page, step))
+      reply.ok("staged {steps.size.with_noun("step", "steps")}", lines)
+    }
+    :undo(pages) => {
+      count = staging.undo(edit state, session.change_id(), pages)
+      reply.ok("removed {count.with_noun("step", "steps")}")
     }
   }
 }

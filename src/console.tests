@@ -1,15 +1,16 @@
 // A console with no network and no disk, for the tests of the commands.
 import server/saved_state
 import ./commands
-import ./href { Host }
 import ./protocol
 import ./queries
 import ./reply
+import ./session { Session }
 import ./state { State }
 
-const hosts: List<Host> = ["example.edu"]
-
-pub type TestConsole { pub state: State = State {} }
+pub type TestConsole {
+  pub state: State = State {},
+  session: Session = Session { editor: "ann", hosts: ["example.edu"] },
+}
 
 // Returns a console that has accepted each line of the script.
 pub fn console_after(script: Str) -> TestConsole {
@@ -38,10 +39,10 @@ pub fn TestConsole.rejection(edit self, line: Str) -> Text {
 
 fn TestConsole.respond(edit self, line: Str) -> Text {
   match protocol.parse(line) {
-    :query(query) => queries.run(@state, query, hosts)
+    :query(query) => queries.run(@state, @session, query)
     :command(command) => {
       var draft = copy @state, tx = saved_state.fake_tx("", Moment.epoch())
-      response = commands.run(edit draft, command)
+      response = commands.run(edit draft, edit @session, command)
       saved_state.run_rules(@state, draft, edit tx)
       expect tx.broken_rule is none
       @state = draft

@@ -1,29 +1,50 @@
 // Parses a line into a request.
 import ./address { Address }
+import ./change_sets { ChangeId }
 import ./directory { Title }
+import ./plan { Successor }
 import ./rejection { Rejection }
+import ./staging { Instruction, Pages }
 
 pub type Request = query(Query) | command(Command) | help | quit
 
-pub type Query = tree(folder: Address) | show(page: Address) | find(address: Address) | redirects
+pub type Query =
+  | tree(folder: Address)
+  | show(page: Address)
+  | find(address: Address)
+  | redirects
+  | changes
 
 pub type Command =
   | put(page: Address, title: Title)
   | links(page: Address, hrefs: List<Text>)
   | referrers(address: Address, urls: List<Text>)
   | former(address: Address, successor: Address?)
+  | open(title: Title)
+  | resume(ChangeId)
+  | discard
+  | stage(Instruction)
+  | undo(Pages)
 
-table Verb  | arguments: Str      | purpose: Str {
-  tree      | "[folder/]"         | "list a folder's pages and folders"
-  show      | "page"              | "show a page, its links and what leads to it"
-  find      | "address"           | "say what a visitor finds at an address"
-  redirects | ""                  | "print the redirect table"
-  put       | "page title"        | "add a page, or change its title"
-  links     | "page [href ...]"   | "replace the links on a page"
-  referrers | "address [url ...]" | "replace the other sites' pages that link to an address"
-  former    | "address page|GONE" | "record a redirect from before the console"
-  help      | ""                  | "list the commands"
-  quit      | ""                  | "close the connection"
+table Verb  | arguments: Str              | purpose: Str {
+  tree      | "[folder/]"                 | "list a folder's pages and folders"
+  show      | "page"                      | "show a page, its links and what leads to it"
+  find      | "address"                   | "say what a visitor finds at an address"
+  redirects | ""                          | "print the redirect table"
+  put       | "page title"                | "add a page, or change its title"
+  links     | "page [href ...]"           | "replace the links on a page"
+  referrers | "address [url ...]"         | "replace the other sites' pages that link to an address"
+  former    | "address page|GONE"         | "record a redirect from before the console"
+  changes   | ""                          | "list the change sets"
+  open      | "title"                     | "open a change set, and work in it"
+  resume    | "number"                    | "work in a change set that's open"
+  move      | "page address [TAKEOVER]"   | "stage a move; folder/* folder/* moves a whole folder"
+  merge     | "page page"                 | "stage the merging of the first page into the second"
+  retire    | "page|folder/* [page|GONE]" | "stage a retirement, or choose its successor"
+  undo      | "page|folder/*"             | "remove staged steps"
+  discard   | ""                          | "throw the change set away"
+  help      | ""                          | "list the commands"
+  quit      | ""                          | "close the connection"
 }
 
 pub fn help_lines() -> List<Text> {
@@ -57,10 +78,44 @@ pub fn parse(line: [u8]) -> Request {
     (:referrers, [to, ..]) => :command(:referrers(parse_address(to), owned(words[2..])))
     (:former, [former, successor]) =>
       :command(:former(parse_address(former), parse_successor(successor)))
+    (:changes, []) => :query(:changes)
+    (:open, [_, ..]) => :command(:open(parse_title(words[1..])))
+    (:resume, [number]) => :command(:resume(parse_change_id(number)))
+    (:move, [from, to]) => :command(:stage(parse_move(from, to)))
+    (:move, [page, to, flag]) if flag.equals_no_case_ascii("takeover") =>
+      :command(:stage(:move(parse_address(page), parse_address(to), true)))
+    (:merge, [page, into]) => :command(:stage(:merge(parse_address(page), parse_address(into))))
+    (:retire, [pages]) => :command(:stage(:retire(parse_pages(pages), :undecided)))
+    (:retire, [pages, word]) => {
+      successor: Successor = if parse_successor(word) is some(page) { :page(page) } else { :gone }
+      :command(:stage(:retire(parse_pages(pages), successor)))
+    }
+    (:undo, [pages]) => :command(:undo(parse_pages(pages)))
+    (:discard, []) => :command(:discard)
     (:help, []) => :help
     (:quit, []) => :quit
     else => fail Rejection.usage
   }
+}
+
+fn parse_move(from: Str, to: Str) -> Instruction {
+  match (parse_pages(from), parse_pages(to)) {
+    (:one(page), :one(destination)) => :move(page, destination, false)
+    (:under(folder), :under(destination)) => :move_folder(folder, destination)
+    else => fail Rejection.usage
+  }
+}
+
+fn parse_pages(word: Str) -> Pages {
+  if word.strip_suffix("*") is some(folder) {
+    :under(parse_folder(folder))
+  } else {
+    :one(parse_address(word))
+  }
+}
+
+fn parse_change_id(word: Str) -> ChangeId {
+  ChangeId(word.parse_digits(10) else fail Rejection.usage)
 }
 
 fn parse_address(word: Str) -> Address { address.parse(word) else fail Rejection.bad_address }

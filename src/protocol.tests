@@ -6,6 +6,11 @@ test "a malformed line is told what's wrong" {
   expect parse("PUT /a \u{1b}[2J") fails :bad_text
   expect parse([0xff]) fails :bad_text
   expect parse("TREE /a") fails :bad_folder
+  expect parse("RETIRE /a*") fails :bad_folder
+  expect parse("MOVE /a/* /b/") fails :usage
+  expect parse("MOVE /a /b PLEASE") fails :usage
+  expect parse("MOVE /a/* /b/* TAKEOVER") fails :bad_address
+  expect parse("RESUME 99999999999999999999") fails :usage
 }
 
 test "no line makes the parser panic" (verb: Verb, rest: List<u8>) {

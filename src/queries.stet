@@ -5,13 +5,14 @@ import ./links { Link }
 import ./protocol { Query }
 import ./rejection { Rejection }
 import ./reply
+import ./session { Session }
 import ./state { State }
 
 // Returns the reply.
-pub fn run(state: State, query: Query, hosts: [Host]) -> Text {
+pub fn run(state: State, session: Session, query: Query) -> Text {
   match query {
     :tree(folder) => tree(state, folder)
-    :show(page) => show(state, page, hosts)
+    :show(page) => show(state, page, session.hosts)
     :find(address) => {
       entry = state.directory.entries.get(address) else return reply.ok("{address} was never used")
       reply.ok("found", [reply.entry_line(address, entry)])
@@ -20,6 +21,7 @@ pub fn run(state: State, query: Query, hosts: [Host]) -> Text {
       lines = reply.redirect_table(state.directory)
       reply.ok(lines.size.with_noun("former address", "former addresses"), lines)
     }
+    :changes => changes(state)
   }
 }
 
@@ -67,4 +69,13 @@ fn outcome(state: State, link: Link, hosts: [Host]) -> Text {
     some(:gone) => "gone {target}"
     none => "unknown {target}"
   }
+}
+
+fn changes(state: State) -> Text {
+  var lines = List<Text>()
+  for (id, open) in state.change_sets.open.all().to_list() {
+    lines.push("open {id} {open.opened_by} {state.change_sets.step_count(id)} {open.title}")
+  }
+
+  reply.ok(lines.size.with_noun("change set", "change sets"), lines)
 }

@@ -13,6 +13,10 @@ pub table Rejection | explanation: Str {
   bad_referrer      | "a referrer is an http or https URL of up to 2000 bytes"
   no_page           | "there's no live page at that address"
   taken             | "that's already a page's current or former address"
+  no_change_set     | "OPEN or RESUME a change set first"
+  not_open          | "that change set isn't open; see CHANGES"
+  no_match          | "there's no page there that this would apply to"
+  same              | "a page can't be its own destination or successor"
   blocked           | "the change set has problems or open questions; see REVIEW"
   full              | "the console has no room for more of those"
 }

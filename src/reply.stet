@@ -2,6 +2,7 @@
 // data begins with a lower-case word, so it can't be taken for the last line.
 import ./address { Address }
 import ./directory { Directory, Entry }
+import ./plan { Step }
 import ./rejection { Rejection }
 
 pub fn ok(summary: Str, lines: [Text] = []) -> Text {
@@ -30,4 +31,14 @@ pub fn redirect_table(directory: Directory) -> List<Text> {
   }
 
   lines
+}
+
+pub fn step_line(page: Address, step: Step) -> Text {
+  match step {
+    :move(to, _) => "move {page} {to}"
+    :merge(into) => "merge {page} {into}"
+    :retire(:page(successor)) => "retire {page} {successor}"
+    :retire(:gone) => "retire {page} GONE"
+    :retire(:undecided) => "retire {page}"
+  }
 }

@@ -1,10 +1,15 @@
 // The stored data, and the rules that every change to it has to follow.
 import server/saved_state
 import server/store
+import ./change_sets { ChangeSets }
 import ./directory { Directory }
 import ./links { Links }
 
-pub type State { pub directory: Directory = Directory(), pub links: Links = Links() }
+pub type State {
+  pub directory: Directory = Directory(),
+  pub links: Links = Links(),
+  pub change_sets: ChangeSets = ChangeSets(),
+}
 
 pub State is store.Tables
 

@@ -12,6 +12,7 @@ import ./href { Host }
 import ./protocol { Command, Query }
 import ./queries
 import ./reply
+import ./session { Session }
 import ./state { database }
 
 const max_line_size = 128 << 10
@@ -46,14 +47,15 @@ pub fn handle_connection(
     :valid(editor) => {
       connection.idle_timeout = options.idle_timeout
       connection.send(reply.ok("hello {editor}; HELP lists the commands"))
-      run_session(edit connection, hosts)
+      var session = Session { editor, hosts: copy hosts }
+      run_session(edit connection, edit session)
     }
     :invalid => connection.send("ERR denied that isn't an editor's token\n")
     :try_later => connection.send("ERR busy too many wrong tokens; try again later\n")
   }
 }
 
-fn run_session(edit connection: listener.Connection, hosts: [Host]) {
+fn run_session(edit connection: listener.Connection, edit session: Session) {
   loop {
     connection.mark_idle()  // A shutdown doesn't wait for a connection that is between requests.
     line = connection.read_line(max_line_size) catch :too_long {
@@ -69,8 +71,8 @@ fn run_session(edit connection: listener.Connection, hosts: [Host]) {
     }
 
     connection.send(match request {
-      :query(query) => answer(query, hosts)
-      :command(command) => save(command)
+      :query(query) => answer(session, query)
+      :command(command) => save(edit session, command)
       :help => reply.ok("commands may be in either case", protocol.help_lines())
       :quit => return connection.send(reply.ok("goodbye"))
     })
@@ -78,23 +80,29 @@ fn run_session(edit connection: listener.Connection, hosts: [Host]) {
 }
 
 // A query may read the whole site, so it runs beside the other connections.
-fn answer(query: Query, hosts: [Host]) -> Text {
+fn answer(session: Session, query: Query) -> Text {
   state = database.state()
-  cores.compute(() => queries.run(state, query, hosts) catch reason { reply.rejected(reason) })
+  cores.compute(() => queries.run(state, session, query) catch reason { reply.rejected(reason) })
     else fail listener.EndReason.aborted
 }
 
 // Runs a command on a draft of the State, and returns its reply once the edits are on disk.
-fn save(command: Command) -> Text {
-  database.change(rules.no_caller(), (state, tx) => {
-    commands.run(edit state, command) catch reason {
+fn save(edit session: Session, command: Command) -> Text {
+  (response, updated) = database.change(rules.no_caller(), (state, tx) => {
+    var draft = copy session
+    accepted = commands.run(edit state, edit draft, command) catch reason {
       tx.rollback()
-      reply.rejected(reason)
+      return (reply.rejected(reason), copy session)
     }
+
+    (accepted, draft)
   }) catch failure {
     Log.line("can't save a change: {failure}")
-    explain_unsaved(failure)
+    return explain_unsaved(failure)
   }
+
+  session = updated
+  response
 }
 
 fn explain_unsaved(failure: error.Error) -> Text {

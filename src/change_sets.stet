@@ -1,0 +1,59 @@
+// The change sets in which editors stage their steps. Staging changes nothing on the site.
+import server/store
+import ./address { Address }
+import ./directory { Title }
+import ./plan { Plan, Step }
+import ./rejection { Rejection }
+
+const max_open = 100
+const max_steps = 10_000  // in one change set
+
+pub type ChangeId = distinct Int
+
+pub data ChangeSet { title: Title, opened_by: Text }
+
+data Staged { step: Step }
+
+pub type ChangeSets {
+  last_id: Int = 0,
+  pub readonly open: store.Table<ChangeId, ChangeSet> = store.Table(),
+  steps: store.Table<(ChangeId, Address), Staged> = store.Table(),
+}
+
+pub ChangeSets is store.Tables
+
+pub fn ChangeSets.new() -> ChangeSets { ChangeSets {} }
+
+pub fn ChangeSets.add(edit self, change_set: ChangeSet) -> ChangeId {
+  if @open.size() >= max_open { fail Rejection.full }
+  @last_id += 1
+  @open.insert(ChangeId(@last_id), change_set)
+  ChangeId(@last_id)
+}
+
+pub fn ChangeSets.check_open(self, id: ChangeId) {
+  if not @open.has(id) { fail Rejection.not_open }
+}
+
+pub fn ChangeSets.discard(edit self, id: ChangeId) {
+  @check_open(id)
+  @open.remove(id)
+  for key in @steps.all().under(id).keys() { @steps.remove(key) }
+}
+
+pub fn ChangeSets.step_count(self, id: ChangeId) -> Int { @steps.count_under(id) }
+
+// The steps are in order of address.
+pub fn ChangeSets.plan(self, id: ChangeId) -> Plan {
+  @check_open(id)
+  Plan(Map.of(@steps.all().under(id).to_list(), ((key, staged)) => (key.1, staged.step)))
+}
+
+// Replaces any step that the page has already.
+pub fn ChangeSets.stage(edit self, id: ChangeId, page: Address, step: Step) {
+  @check_open(id)
+  @steps.put((id, page), Staged { step })
+  if @step_count(id) > max_steps { fail Rejection.full }
+}
+
+pub fn ChangeSets.unstage(edit self, id: ChangeId, page: Address) { @steps.remove((id, page)) }

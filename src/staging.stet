@@ -1,0 +1,81 @@
+// Turns an editor's request into steps in a change set. A step is staged even if it has a conflict,
+// since a later one may clear that, as when two pages swap addresses.
+import ./address { Address }
+import ./change_sets { ChangeId }
+import ./plan { Plan, Step, Successor }
+import ./rejection { Rejection }
+import ./state { State }
+
+pub type Pages = one(Address) | under(folder: Address)
+
+pub type Instruction =
+  | move(page: Address, to: Address, may_take_over: Bool)
+  | move_folder(folder: Address, to: Address)
+  | merge(page: Address, into: Address)
+  | retire(pages: Pages, successor: Successor)
+
+// Returns the steps that were staged.
+pub fn stage(edit state: State, id: ChangeId, instruction: Instruction) -> List<(Address, Step)> {
+  steps = steps_for(state, state.change_sets.plan(id), instruction)
+  if steps.is_empty() { fail Rejection.no_match }
+  for (page, step) in steps {
+    if not state.directory.is_live(page) { fail Rejection.no_page }
+    if step.destination() == some(page) or step.successor() == some(page) { fail Rejection.same }
+    state.change_sets.stage(id, page, step)
+  }
+
+  steps
+}
+
+// Returns the number of steps that were removed.
+pub fn undo(edit state: State, id: ChangeId, pages: Pages) -> Size {
+  matching = state.change_sets.plan(id).steps.keys().filter(page => match pages {
+    :one(named) => page == named
+    :under(folder) => page.starts_with(folder)
+  })
+
+  if matching.is_empty() { fail Rejection.no_match }
+  for page in matching { state.change_sets.unstage(id, page) }
+
+  matching.size
+}
+
+// A wildcard never overrides what an editor has already decided for a page.
+fn steps_for(state: State, plan: Plan, instruction: Instruction) -> List<(Address, Step)> {
+  match instruction {
+    :move(page, to, may_take_over) => {
+      // Agreeing to a takeover doesn't cover a page that only gets the address later.
+      [(page, :move(to, may_take_over and state.directory.is_anothers(to, page)))]
+    }
+    :move_folder(folder, to) => {
+      var steps = List<(Address, Step)>()
+      for (page, _) in state.directory.pages_under(folder) {
+        if plan.steps.has(page) { continue }
+        destination = Address.of(to + page.trim_prefix(folder)) else fail Rejection.bad_address
+        steps.push((page, :move(destination, false)))
+      }
+
+      steps
+    }
+    :merge(page, into) => [(page, :merge(page_called(state, plan, into)))]
+    :retire(pages, named) => {
+      step: Step =
+        :retire(if named is :page(name) { :page(page_called(state, plan, name)) } else { named })
+      match pages {
+        :one(page) => [(page, step)]
+        :under(folder) => state.directory.pages_under(folder)
+          .map(((page, _)) => (page, step))
+          .filter(
+            ((page, _)) => plan.steps.get(page) is none | some(:retire(:undecided))
+              and step.successor() != some(page)
+          )
+      }
+    }
+  }
+}
+
+// An editor may name a successor by the address that it has now, or the one that it's moving to.
+fn page_called(state: State, plan: Plan, name: Address) -> Address {
+  if state.directory.is_live(name) { return name }
+  plan.arrivals.get(name) else fail Rejection.no_page
+}

@@ -4,6 +4,7 @@ import ./change_sets { ChangeSet }
 import ./protocol { Command }
 import ./rejection { Rejection }
 import ./reply
+import ./review
 import ./session { Session }
 import ./staging
 import ./state { State }
@@ -45,7 +46,11 @@ pub fn run(edit state: State, edit session: Session, command: Command) -> Text {
     }
     :stage(instruction) => {
       steps = staging.stage(edit state, session.change_id(), instruction)
-      lines = steps.map(((page, step)) => reply.step_line(page, step))
+      lines = steps.map(((page, step)) => reply.step_line(page, step)) + review.problems(
+        state,
+        state.change_sets.plan(session.change_id()),
+        steps.map(step => step.0),
+      )
       reply.ok("staged {steps.size.with_noun("step", "steps")}", lines)
     }
     :undo(pages) => {

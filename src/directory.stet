@@ -148,7 +148,7 @@ pub fn Entry.after(self, plan: Plan, address: Address) -> Entry {
   if step is :move(_, _) and self is not :replaced(_) { :moved(home) } else { :replaced(home) }
 }
 
-spec fn Directory.leads_to(self, address: Address) -> Address? {
+pub spec fn Directory.leads_to(self, address: Address) -> Address? {
   match @entries.row(address) {
     some(:live(_)) => address
     some(:moved(page) | :replaced(page)) => page

@@ -53,18 +53,19 @@ pub fn Links.to_address(self, address: Address, hosts: [Host]) -> List<Link> {
     .filter(link => href.target(link.href, link.page, hosts) is not none)
 }
 
+pub fn Links.referrers_of(self, address: Address) -> List<Referrer> {
+  @referrers.all().under(address).keys().map(key => Referrer { address, url: key.1 })
+}
+
 // This includes what reaches the page through a redirect.
 pub fn Links.inbound(self, page: Address, directory: Directory, hosts: [Host]) -> Inbound {
   former_addresses = directory.former_addresses(page)
-  var links = List<Link>(), referrers = List<Referrer>()
-  for address in [page] + former_addresses {
-    links.append(@to_address(address, hosts))
-    for (_, url) in @referrers.all().under(address).keys() {
-      referrers.push(Referrer { address, url })
-    }
+  addresses = [page] + former_addresses
+  Inbound {
+    links: addresses.flat_map(address => @to_address(address, hosts)),
+    referrers: addresses.flat_map(address => @referrers_of(address)),
+    former_addresses,
   }
-
-  Inbound { links, referrers, former_addresses }
 }
 
 // Replaces a page's links.

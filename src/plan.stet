@@ -70,3 +70,5 @@ pub fn Plan.home_of(self, page: Address) -> Address? {
 
 // Whether a page is still a page afterwards, at its own address or another.
 pub fn Plan.keeps(self, page: Address) -> Bool { @steps.get(page) is none | some(:move(_, _)) }
+
+pub fn Plan.retires(self, page: Address) -> Bool { @steps.get(page) is some(:retire(_)) }

@@ -14,6 +14,7 @@ pub type Query =
   | find(address: Address)
   | redirects
   | changes
+  | review
 
 pub type Command =
   | put(page: Address, title: Title)
@@ -42,6 +43,7 @@ table Verb  | arguments: Str              | purpose: Str {
   merge     | "page page"                 | "stage the merging of the first page into the second"
   retire    | "page|folder/* [page|GONE]" | "stage a retirement, or choose its successor"
   undo      | "page|folder/*"             | "remove staged steps"
+  review    | ""                          | "show what publishing would do, and what's in the way"
   discard   | ""                          | "throw the change set away"
   help      | ""                          | "list the commands"
   quit      | ""                          | "close the connection"
@@ -91,6 +93,7 @@ pub fn parse(line: [u8]) -> Request {
       :command(:stage(:retire(parse_pages(pages), successor)))
     }
     (:undo, [pages]) => :command(:undo(parse_pages(pages)))
+    (:review, []) => :query(:review)
     (:discard, []) => :command(:discard)
     (:help, []) => :help
     (:quit, []) => :quit

@@ -5,6 +5,7 @@ import ./links { Link }
 import ./protocol { Query }
 import ./rejection { Rejection }
 import ./reply
+import ./review { Review }
 import ./session { Session }
 import ./state { State }
 
@@ -22,6 +23,7 @@ pub fn run(state: State, session: Session, query: Query) -> Text {
       reply.ok(lines.size.with_noun("former address", "former addresses"), lines)
     }
     :changes => changes(state)
+    :review => Review(state, session.change_id(), session.hosts).to_reply()
   }
 }
 

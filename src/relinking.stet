@@ -1,0 +1,69 @@
+// What a plan does to the links on the site's pages.
+import ./address { Address }
+import ./directory { Directory }
+import ./href { Host }
+import ./links { Link, Links }
+import ./plan { Plan }
+import ./rejection { Rejection }
+
+// Other editors' writes wait while a publication is saved, so its size is limited.
+const max_affected_links = 250_000
+
+// `link` is as it is before the plan is published. `href` is none if the link has to be removed.
+pub data Relink { link: Link, href: Text? }
+
+// Every link that the plan could affect, in order, apart from those that retire with their page.
+pub fn relinks(directory: Directory, links: Links, plan: Plan, hosts: [Host]) -> List<Relink> {
+  var affected = Set<Link>()
+  for page, step in plan.steps {
+    if step is not :retire(_) { affected.extend(links.on_page(page)) }
+    for address in [page] + directory.former_addresses(page) {
+      affected.extend(links.to_address(address, hosts))
+    }
+
+    if step is :move(to, _) { affected.extend(links.to_address(to, hosts)) }
+    if affected.size > max_affected_links { fail Rejection.too_large }
+  }
+
+  affected.keys().sorted().filter(link => not plan.retires(link.page)).map(link => Relink {
+    link,
+    href: href_after(directory, plan, link, new_page(plan, link), hosts),
+  })
+}
+
+// Where a link is afterwards.
+pub fn new_page(plan: Plan, link: Link) -> Address {
+  plan.home_of(link.page) else panic("a retired page's links aren't kept")
+}
+
+// The href that a link needs once it's on `page`, or none if it has to be removed.
+fn href_after(directory: Directory, plan: Plan, link: Link, page: Address, hosts: [Host]) -> Text? {
+  spec was = href.target(link.href, link.page, hosts)
+  spec reached = if was is some(address) { directory.leads_to(address) } else { none }
+
+  // A link that reached a page points straight at that page or at its chosen successor. It's
+  // removed only if there's neither.
+  claim if reached is some(old_page) {
+    if result is some(written) {
+      plan.promised(old_page) is some(home) and href.target(written, page, hosts) == some(home)
+    } else {
+      plan.promised(old_page) is none
+    }
+  }
+
+  // Any other link within the site, as to a picture, still asks for the same address.
+  claim if was is not none and reached is none and result is some(written) {
+    href.target(written, page, hosts) == was
+  }
+
+  claim if was is none { result == some(link.href) }
+
+  target = href.target(link.href, link.page, hosts) else return link.href
+  if directory.page_at(target) is some(old_page) {
+    return href.aimed_at(link.href, page, try plan.home_of(old_page), hosts)
+  }
+
+  // A link to a page that's long gone mustn't start to reach the page that takes its address.
+  if directory.entries.has(target) and plan.arrivals.has(target) { return none }
+  href.aimed_at(link.href, page, target, hosts)
+}

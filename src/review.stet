@@ -1,0 +1,151 @@
+// Works out all that publishing a change set would do, and what's in the way.
+import ./address { Address }
+import ./change_sets { ChangeId }
+import ./directory { Conflict, Directory }
+import ./href { Host }
+import ./links { Inbound }
+import ./plan { Plan }
+import ./relinking { Relink }
+import ./reply
+import ./state { State }
+
+// Each list of texts is lines for the editor.
+pub type Review {
+  pub readonly plan: Plan,
+  pub readonly relinks: List<Relink>,
+  pub readonly effects: List<Text>,    // on pages, on links and on other sites' links
+  pub readonly redirects: List<Text>,  // the redirect table's new and changed lines
+  pub readonly problems: List<Text>,
+  pub readonly questions: List<Text>,
+}
+
+pub fn Review.new(state: State, id: ChangeId, hosts: [Host]) -> Review {
+  plan = state.change_sets.plan(id)
+  relinks = relinking.relinks(state.directory, state.links, plan, hosts)
+  effects = page_lines(state.directory, plan)
+    + relinks.flat_map(relink => link_lines(state.directory, plan, relink, hosts))
+    + referrer_lines(state, plan)
+  Review {
+    redirects: redirect_lines(state.directory, plan),
+    problems: problems(state, plan, plan.steps.keys()),
+    questions: questions(state, plan, hosts),
+    plan,
+    relinks,
+    effects,
+  }
+}
+
+pub fn Review.is_ready(self) -> Bool {
+  not @plan.steps.is_empty() and @problems.is_empty() and @questions.is_empty()
+}
+
+pub fn Review.to_reply(self) -> Text {
+  if @plan.steps.is_empty() { return reply.ok("nothing is staged") }
+  if @is_ready() { return reply.ok("ready", @lines()) }
+
+  problem_count = @problems.size.with_noun("problem", "problems")
+  question_count = @questions.size.with_noun("question", "questions")
+  reply.ok("not ready: {problem_count} and {question_count}", @lines())
+}
+
+fn Review.lines(self) -> List<Text> { @effects + @redirects + @problems + @questions }
+
+// ## What would happen
+
+fn page_lines(directory: Directory, plan: Plan) -> List<Text> {
+  var lines = List<Text>()
+  for page, step in plan.steps {
+    lines.push(reply.step_line(page, step))
+    if step is :move(to, true) and directory.entries.get(to) is some(entry) {
+      lines.push("takeover {to} was {reply.entry_line(to, entry)}")
+    }
+  }
+
+  lines
+}
+
+fn link_lines(directory: Directory, plan: Plan, relink: Relink, hosts: [Host]) -> List<Text> {
+  link = relink.link
+  written = relink.href else return ["unlink {link.page} {link.href}"]
+  var lines = List<Text>()
+  if written != link.href { lines.push("rewrite {link.page} {link.href} {written}") }
+
+  // The link leads to no known page now, and a page is moving to its address.
+  if href.target(link.href, link.page, hosts) is some(target)
+      and plan.arrivals.has(target)
+      and not directory.entries.has(target) {
+    lines.push("catch {link.page} {link.href} {target}")
+  }
+
+  lines
+}
+
+// The console can't rewrite other sites' links, so it lists those that would lose their page.
+fn referrer_lines(state: State, plan: Plan) -> List<Text> {
+  var lost = Set<Address>()
+  for page, step in plan.steps {
+    if plan.home_of(page) is none { lost.extend([page] + state.directory.former_addresses(page)) }
+    if step is :move(to, _) and state.directory.is_anothers(to, page) {
+      holder = state.directory.page_at(to)
+      if holder is some(other) and plan.home_of(other) != some(to) { lost.add(to) }
+    }
+  }
+
+  lost.keys()
+    .sorted()
+    .flat_map(address => state.links.referrers_of(address))
+    .map(referrer => "break {referrer.url} {referrer.address}")
+}
+
+fn redirect_lines(directory: Directory, plan: Plan) -> List<Text> {
+  plan.steps.keys()
+    .flat_map(page => [page] + directory.former_addresses(page))
+    .sorted()
+    .filter(address => not plan.arrivals.has(address))
+    .filter_map(
+      address => directory.entries.get(address)
+        .map(entry => reply.entry_line(address, entry.after(plan, address)))
+    )
+}
+
+// ## What's in the way
+
+// The problems with these pages' steps.
+pub fn problems(state: State, plan: Plan, pages: [Address]) -> List<Text> {
+  pages.filter_map(page => {
+    conflict = try state.directory.conflict(plan, page, plan.steps[page])
+    "problem {page} {explain(conflict)}"
+  })
+}
+
+fn explain(conflict: Conflict) -> Text {
+  match conflict {
+    :not_live => "not_live it's no longer a page; UNDO this step"
+    :occupied(to) => "occupied {to} is a page that stays; MERGE into it, or move or retire it"
+    :contested(to, rival) => "contested {rival} is moving to {to} too"
+    :takeover(to) => "takeover {to} is or was another page's address; MOVE with TAKEOVER to take it"
+    :no_successor(successor) => "no_successor {successor} is no longer a page"
+    :successor_leaves(successor) => "successor_leaves {successor} is being merged or retired too"
+  }
+}
+
+// Asks about each retired page that has no successor yet, if anything still leads visitors to it.
+fn questions(state: State, plan: Plan, hosts: [Host]) -> List<Text> {
+  var lines = List<Text>()
+  for page, step in plan.steps {
+    if step is not :retire(:undecided) { continue }
+    Inbound { links, referrers, former_addresses } =
+      state.links.inbound(page, state.directory, hosts)
+    link_count = links.count(link => not plan.retires(link.page))
+    if link_count == 0 and referrers.is_empty() and former_addresses.is_empty() { continue }
+
+    counts = [
+      link_count.with_noun("link", "links"),
+      referrers.size.with_noun("referrer", "referrers"),
+      former_addresses.size.with_noun("former address", "former addresses"),
+    ]
+    lines.push("ask {page} has {counts.join(", ")}; send RETIRE {page} with a successor or GONE")
+  }
+
+  lines
+}

@@ -1,0 +1,127 @@
+import ./console { console_after, TestConsole }
+
+// The review's lines that begin with this word.
+fn TestConsole.reviewed(edit self, word: Str) -> Text {
+  @send("REVIEW").lines().filter(line => line.starts_with("{word} ")).join("\n")
+}
+
+test "a move rewrites the links to a page and the relative links on it, and no others" {
+  var console = console_after("""
+    PUT /arts/ Arts
+    PUT /astro/ Astronomy
+    PUT /astro/staff Staff
+    FORMER /people /astro/staff
+    LINKS /arts/ ../astro/staff#ann /people https://example.edu/astro/ https://other.edu/astro/ ./
+    LINKS /astro/ staff ../arts/ /arts/ logo.png #top mailto:a@example.edu
+    OPEN Merger
+    MOVE /astro/* /physics/sky/*
+    """)
+  expect console.send("REVIEW").cut_last('\n').0 == """
+    move /astro/ /physics/sky/
+    move /astro/staff /physics/sky/staff
+    rewrite /arts/ ../astro/staff#ann ../physics/sky/staff#ann
+    rewrite /arts/ /people /physics/sky/staff
+    rewrite /arts/ https://example.edu/astro/ https://example.edu/physics/sky/
+    rewrite /astro/ ../arts/ ../../arts/
+    rewrite /astro/ logo.png ../../astro/logo.png
+    redirect /astro/ /physics/sky/
+    redirect /astro/staff /physics/sky/staff
+    redirect /people /physics/sky/staff
+    """
+}
+
+test "review shows what a retirement would break, and asks until it's told" {
+  var console = console_after("""
+    PUT /a A
+    PUT /b B
+    PUT /old Old
+    FORMER /older /old
+    LINKS /a old#x /older
+    REFERRERS /older https://news.org/story
+    OPEN Tidying
+    RETIRE /old
+    """)
+  expect console.send("REVIEW") == """
+    retire /old
+    unlink /a /older
+    unlink /a old#x
+    break https://news.org/story /older
+    gone /old
+    gone /older
+    ask /old has 2 links, 1 referrer, 1 former address; send RETIRE /old with a successor or GONE
+    OK not ready: 0 problems and 1 question
+    """
+
+  console.run("RETIRE /old GONE")
+  expect console.reviewed("OK").starts_with("OK ready")
+  expect console.reviewed("unlink") == "unlink /a /older\nunlink /a old#x"
+
+  console.run("RETIRE /old /b")
+  expect console.reviewed("rewrite") == "rewrite /a /older /b\nrewrite /a old#x b#x"
+  expect console.reviewed("break") == ""
+}
+
+test "any one way of reaching a retired page raises the question" {
+  var console = console_after("PUT /a A\nPUT /b B\nPUT /old Old\nOPEN Tidying\nRETIRE /old")
+  expect console.reviewed("OK").starts_with("OK ready")
+  console.run(
+    each(
+      "LINKS /a old",
+      "LINKS /a old\nMERGE /a /b",
+      "REFERRERS /old http://x.org",
+      "FORMER /x /old",
+    )
+  )
+  expect console.reviewed("ask").starts_with("ask /old ")
+}
+
+test "links among pages that all retire raise no question" {
+  var console =
+    console_after("PUT /x/a A\nPUT /x/b B\nLINKS /x/a b #top\nOPEN Tidying\nRETIRE /x/*")
+  expect console.reviewed("OK").starts_with("OK ready")
+  expect console.reviewed("unlink") == ""
+}
+
+test "a takeover is a problem until it's agreed, and then the review shows who loses by it" {
+  var console = console_after("""
+    PUT /a A
+    PUT /b B
+    FORMER /old /b
+    LINKS /b /old
+    REFERRERS /old https://news.org/story
+    OPEN Renaming
+    """)
+  expect console.send("MOVE /a /old").contains("\nproblem /a takeover /old ")
+  expect console.reviewed("OK") == "OK not ready: 1 problem and 0 questions"
+
+  console.run("MOVE /a /old TAKEOVER")
+  expect console.send("REVIEW").starts_with("""
+    move /a /old
+    takeover /old was redirect /old /b
+    rewrite /b /old /b
+    break https://news.org/story /old
+    redirect /a /old
+    OK ready
+    """)
+}
+
+test "agreeing to take a free address doesn't cover a page that gets it later" {
+  var console = console_after("PUT /a A\nOPEN Renaming\nMOVE /a /x TAKEOVER\nFORMER /x GONE")
+  expect console.reviewed("problem").starts_with("problem /a takeover /x ")
+}
+
+test "a dead link never starts to reach a page unannounced" {
+  var console = console_after("""
+    PUT /a A
+    PUT /b B
+    PUT /d/c C
+    FORMER /closed GONE
+    LINKS /d/c /closed /planned ../planned
+    OPEN Renaming
+    MOVE /a /closed TAKEOVER
+    MOVE /b /planned
+    MOVE /d/c /c/d/e
+    """)
+  expect console.reviewed("unlink") == "unlink /d/c /closed"
+  expect console.reviewed("catch") == "catch /d/c ../planned /planned\ncatch /d/c /planned /planned"
+}

@@ -12,12 +12,18 @@ pub type ChangeId = distinct Int
 
 pub data ChangeSet { title: Title, opened_by: Text }
 
+pub data Publication { title: Title, published_by: Text, at: Moment }
+
+data Report { lines: List<Text> }
+
 data Staged { step: Step }
 
 pub type ChangeSets {
   last_id: Int = 0,
   pub readonly open: store.Table<ChangeId, ChangeSet> = store.Table(),
   steps: store.Table<(ChangeId, Address), Staged> = store.Table(),
+  pub readonly published: store.Table<ChangeId, Publication> = store.Table(),
+  reports: store.Table<ChangeId, Report> = store.Table(),
 }
 
 pub ChangeSets is store.Tables
@@ -57,3 +63,21 @@ pub fn ChangeSets.stage(edit self, id: ChangeId, page: Address, step: Step) {
 }
 
 pub fn ChangeSets.unstage(edit self, id: ChangeId, page: Address) { @steps.remove((id, page)) }
+
+// Closes a change set, and keeps its report for whoever has to make the edits.
+pub fn ChangeSets.mark_published(
+  edit self,
+  id: ChangeId,
+  editor: Str,
+  now: Moment,
+  report: [Text],
+) {
+  change_set = @open.get(id) else fail Rejection.not_open
+  @published.insert(id, Publication { title: change_set.title, published_by: editor, at: now })
+  @reports.insert(id, Report { lines: copy report })
+  @discard(id)
+}
+
+pub fn ChangeSets.report(self, id: ChangeId) -> List<Text> {
+  (@reports.get(id) else fail Rejection.not_published).lines
+}

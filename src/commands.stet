@@ -2,6 +2,7 @@
 // is rejected, so a command doesn't have to undo its earlier edits.
 import ./change_sets { ChangeSet }
 import ./protocol { Command }
+import ./publishing
 import ./rejection { Rejection }
 import ./reply
 import ./review
@@ -10,7 +11,7 @@ import ./staging
 import ./state { State }
 
 // Returns the reply.
-pub fn run(edit state: State, edit session: Session, command: Command) -> Text {
+pub fn run(edit state: State, edit session: Session, command: Command, now: Moment) -> Text {
   match command {
     :put(page, title) => {
       state.directory.put_page(page, title)
@@ -39,6 +40,13 @@ pub fn run(edit state: State, edit session: Session, command: Command) -> Text {
       state.change_sets.check_open(id)
       session.selected = id
       reply.ok("working in change set {id}")
+    }
+    :publish(code) => {
+      id = publishing.publish(edit state, session, code, now)
+      reply.ok(
+        "published change set {id}",
+        state.change_sets.report(id) + reply.redirect_table(state.directory),
+      )
     }
     :discard => {
       state.change_sets.discard(session.change_id())

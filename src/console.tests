@@ -30,6 +30,20 @@ pub fn TestConsole.send(edit self, line: Str) -> Text {
   (@respond(line) catch reason { reply.rejected(reason) }).trim_end()
 }
 
+// Reviews the change set, which has to be ready, and returns the line that publishes it.
+pub fn TestConsole.approve(edit self) -> Text { publish_line(@send("REVIEW")) }
+
+pub fn publish_line(review: Str) -> Text {
+  review.cut_text("\nOK ready; send ").1 else panic("the change set isn't ready: {review}")
+}
+
+// Stages the script's steps in a new change set, and returns the reply to publishing it.
+pub fn TestConsole.publish(edit self, script: Str) -> Text {
+  @run("OPEN Reorganization\n{script}")
+  line = @approve()
+  @send(line)
+}
+
 // Returns the word that follows ERR.
 pub fn TestConsole.rejection(edit self, line: Str) -> Text {
   response = @send(line)
@@ -42,7 +56,7 @@ fn TestConsole.respond(edit self, line: Str) -> Text {
     :query(query) => queries.run(@state, @session, query)
     :command(command) => {
       var draft = copy @state, tx = saved_state.fake_tx("", Moment.epoch())
-      response = commands.run(edit draft, edit @session, command)
+      response = commands.run(edit draft, edit @session, command, tx.now)
       saved_state.run_rules(@state, draft, edit tx)
       expect tx.broken_rule is none
       @state = draft

@@ -157,7 +157,7 @@ pub spec fn Directory.leads_to(self, address: Address) -> Address? {
 }
 
 pub fn Directory.reorganize(edit self, plan: Plan) {
-  claim if succeeds and (old self).is_one_hop() { @is_one_hop() }
+  claim if (old self).is_one_hop() { @is_one_hop() }
   claim @remembers(old self)
 
   // Unless an editor agreed to its takeover, an address goes on leading to the same page or that

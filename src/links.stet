@@ -71,9 +71,13 @@ pub fn Links.inbound(self, page: Address, directory: Directory, hosts: [Host]) -
 // Replaces a page's links.
 pub fn Links.set_links(edit self, page: Address, hrefs: [Text]) {
   if not hrefs.all(each => href.is_acceptable(each, page)) { fail Rejection.bad_link }
-  for key in @on_pages.all().under(page).keys() { @on_pages.remove(key) }
+  @exchange(@on_page(page), hrefs.map(each => Link { page, href: each }))
+}
 
-  for each in hrefs { @on_pages.put((page, each), Present {}) }
+pub fn Links.exchange(edit self, removed: [Link], added: [Link]) {
+  for link in removed { @on_pages.remove((link.page, link.href)) }
+
+  for link in added { @on_pages.put((link.page, link.href), Present {}) }
 
   if @on_pages.size() > max_links { fail Rejection.full }
 }

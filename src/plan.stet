@@ -28,7 +28,7 @@ pub type Plan {
   }
 
 pub fn Plan.new(take steps: Map<Address, Step>) -> Plan {
-  claim result.steps == steps
+  claim identical(result.steps, steps)
 
   var arrivals = Map<Address, Address>()
   for page, step in steps {

@@ -15,6 +15,7 @@ pub type Query =
   | redirects
   | changes
   | review
+  | report(ChangeId)
 
 pub type Command =
   | put(page: Address, title: Title)
@@ -24,6 +25,7 @@ pub type Command =
   | open(title: Title)
   | resume(ChangeId)
   | discard
+  | publish(code: Text)
   | stage(Instruction)
   | undo(Pages)
 
@@ -44,6 +46,8 @@ table Verb  | arguments: Str              | purpose: Str {
   retire    | "page|folder/* [page|GONE]" | "stage a retirement, or choose its successor"
   undo      | "page|folder/*"             | "remove staged steps"
   review    | ""                          | "show what publishing would do, and what's in the way"
+  publish   | "code"                      | "publish the change set, with the code from its review"
+  report    | "number"                    | "print a published change set's edits again"
   discard   | ""                          | "throw the change set away"
   help      | ""                          | "list the commands"
   quit      | ""                          | "close the connection"
@@ -94,6 +98,8 @@ pub fn parse(line: [u8]) -> Request {
     }
     (:undo, [pages]) => :command(:undo(parse_pages(pages)))
     (:review, []) => :query(:review)
+    (:publish, [code]) => :command(:publish(code))
+    (:report, [number]) => :query(:report(parse_change_id(number)))
     (:discard, []) => :command(:discard)
     (:help, []) => :help
     (:quit, []) => :quit

@@ -24,6 +24,7 @@ pub fn run(state: State, session: Session, query: Query) -> Text {
     }
     :changes => changes(state)
     :review => Review(state, session.change_id(), session.hosts).to_reply()
+    :report(id) => reply.ok("change set {id}", state.change_sets.report(id))
   }
 }
 
@@ -77,6 +78,10 @@ fn changes(state: State) -> Text {
   var lines = List<Text>()
   for (id, open) in state.change_sets.open.all().to_list() {
     lines.push("open {id} {open.opened_by} {state.change_sets.step_count(id)} {open.title}")
+  }
+
+  for (id, done) in state.change_sets.published.all().to_list() {
+    lines.push("published {id} {done.published_by} {done.at} {done.title}")
   }
 
   reply.ok(lines.size.with_noun("change set", "change sets"), lines)

@@ -17,6 +17,8 @@ pub table Rejection | explanation: Str {
   not_open          | "that change set isn't open; see CHANGES"
   no_match          | "there's no page there that this would apply to"
   same              | "a page can't be its own destination or successor"
+  not_published     | "that change set hasn't been published; see CHANGES"
+  changed           | "that code isn't from an up-to-date review; REVIEW again"
   too_large         | "the change set affects over 250000 links; split it"
   blocked           | "the change set has problems or open questions; see REVIEW"
   full              | "the console has no room for more of those"

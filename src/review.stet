@@ -1,4 +1,6 @@
 // Works out all that publishing a change set would do, and what's in the way.
+import codec
+import sha256
 import ./address { Address }
 import ./change_sets { ChangeId }
 import ./directory { Conflict, Directory }
@@ -11,6 +13,7 @@ import ./state { State }
 
 // Each list of texts is lines for the editor.
 pub type Review {
+  id: ChangeId,
   pub readonly plan: Plan,
   pub readonly relinks: List<Relink>,
   pub readonly effects: List<Text>,    // on pages, on links and on other sites' links
@@ -26,6 +29,7 @@ pub fn Review.new(state: State, id: ChangeId, hosts: [Host]) -> Review {
     + relinks.flat_map(relink => link_lines(state.directory, plan, relink, hosts))
     + referrer_lines(state, plan)
   Review {
+    id,
     redirects: redirect_lines(state.directory, plan),
     problems: problems(state, plan, plan.steps.keys()),
     questions: questions(state, plan, hosts),
@@ -39,9 +43,15 @@ pub fn Review.is_ready(self) -> Bool {
   not @plan.steps.is_empty() and @problems.is_empty() and @questions.is_empty()
 }
 
+// A digest of all that the editor is shown, so an edit that doesn't alter the review doesn't alter
+// it.
+pub fn Review.code(self) -> Text {
+  codec.hex(sha256.sha256("{@id}\n{@lines().join("\n")}")[..6])
+}
+
 pub fn Review.to_reply(self) -> Text {
   if @plan.steps.is_empty() { return reply.ok("nothing is staged") }
-  if @is_ready() { return reply.ok("ready", @lines()) }
+  if @is_ready() { return reply.ok("ready; send PUBLISH {@code()}", @lines()) }
 
   problem_count = @problems.size.with_noun("problem", "problems")
   question_count = @questions.size.with_noun("question", "questions")

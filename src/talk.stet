@@ -90,7 +90,7 @@ fn answer(session: Session, query: Query) -> Text {
 fn save(edit session: Session, command: Command) -> Text {
   (response, updated) = database.change(rules.no_caller(), (state, tx) => {
     var draft = copy session
-    accepted = commands.run(edit state, edit draft, command) catch reason {
+    accepted = commands.run(edit state, edit draft, command, tx.now) catch reason {
       tx.rollback()
       return (reply.rejected(reason), copy session)
     }

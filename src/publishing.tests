@@ -1,0 +1,76 @@
+import ./console { console_after, TestConsole }
+
+fn small_site() -> TestConsole {
+  console_after("""
+    PUT / Home
+    PUT /x/a A
+    PUT /y/b B
+    LINKS / x/a /y/b
+    LINKS /x/a ../y/b#top logo.png
+    LINKS /y/b ../
+    """)
+}
+
+test "publishing prints the edits and the whole table, with earlier reorganizations flattened" {
+  var console = small_site()
+  _ = console.publish("MOVE /x/a /x/first")
+  expect console.publish("MOVE /x/first /x/second") == """
+    move /x/first /x/second
+    rewrite / x/first x/second
+    redirect /x/a /x/second
+    redirect /x/first /x/second
+    OK published change set 2
+    """
+  expect console.send("REPORT 1") == "move /x/a /x/first\nrewrite / x/a x/first\nOK change set 1"
+  expect console.send("CHANGES").starts_with("published 1 ann 1970-01-01T00:00:00")
+  expect console.rejection("REPORT 3") == "not_published"
+  expect console.rejection("REVIEW") == "not_open"
+}
+
+test "a merge carries a page's links along, and a retirement drops them" {
+  var console = small_site()
+  _ = console.publish("MERGE /x/a /y/b")
+  expect console.send("SHOW /y/b") == """
+    page /y/b B
+    link ../ reaches /
+    link ../x/logo.png unknown /x/logo.png
+    link ../y/b#top reaches /y/b
+    from / /y/b
+    from / y/b
+    from /y/b ../y/b#top
+    former /x/a
+    OK found
+    """
+
+  _ = console.publish("RETIRE /y/b GONE")
+  expect console.send("SHOW /") == "page / Home\nOK found"
+  expect console.send("REDIRECTS") == "gone /x/a\ngone /y/b\nOK 2 former addresses"
+}
+
+test "pages that swap addresses keep their own links" {
+  var console = console_after("PUT /a A\nPUT /b B\nLINKS /a b /a\nLINKS /b a")
+  _ = console.publish("MOVE /a /b TAKEOVER\nMOVE /b /a TAKEOVER")
+  expect console.send("SHOW /b")
+    .starts_with("page /b A\nlink /b reaches /b\nlink a reaches /a\nfrom ")
+  expect console.send("SHOW /a").starts_with("page /a B\nlink b reaches /b\nfrom ")
+}
+
+test "a change set that's empty, or has a problem or a question, can't be published with any code" {
+  var console = small_site()
+  console.run("OPEN Trouble\n" + each("", "MOVE /x/a /y/b", "RETIRE /x/a"))
+  code = Review(console.state, ChangeId(1), []).code()
+  expect console.rejection("PUBLISH {code}") == "blocked"
+}
+
+test "a code lasts only until its review would read differently" {
+  var console = small_site()
+  console.run("OPEN Renaming\nMOVE /x/a /x/c")
+  line = console.approve()
+  console.run("PUT /unrelated Unrelated")
+  expect console.approve() == line
+
+  console.run(
+    each("LINKS /unrelated /x/a", "MOVE /x/a /x/d", "FORMER /old /x/a", "OPEN Twin\nMOVE /x/a /x/c")
+  )
+  expect console.rejection(line) == "changed"
+}

@@ -16,7 +16,8 @@ pub data Publication { title: Title, published_by: Text, at: Moment }
 
 data Report { lines: List<Text> }
 
-data Staged { step: Step }
+// `publication_count` is how many change sets had been published when the step was staged.
+data Staged { step: Step, publication_count: Int }
 
 pub type ChangeSets {
   last_id: Int = 0,
@@ -24,6 +25,9 @@ pub type ChangeSets {
   steps: store.Table<(ChangeId, Address), Staged> = store.Table(),
   pub readonly published: store.Table<ChangeId, Publication> = store.Table(),
   reports: store.Table<ChangeId, Report> = store.Table(),
+
+  // For each address that a page has left or moved to, the count of publications just afterwards.
+  changed_hands: store.Table<Address, Int> = store.Table(),
 }
 
 pub ChangeSets is store.Tables
@@ -58,7 +62,7 @@ pub fn ChangeSets.plan(self, id: ChangeId) -> Plan {
 // Replaces any step that the page has already.
 pub fn ChangeSets.stage(edit self, id: ChangeId, page: Address, step: Step) {
   @check_open(id)
-  @steps.put((id, page), Staged { step })
+  @steps.put((id, page), Staged { step, publication_count: @published.size() })
   if @step_count(id) > max_steps { fail Rejection.full }
 }
 
@@ -75,7 +79,27 @@ pub fn ChangeSets.mark_published(
   change_set = @open.get(id) else fail Rejection.not_open
   @published.insert(id, Publication { title: change_set.title, published_by: editor, at: now })
   @reports.insert(id, Report { lines: copy report })
+  for page, step in @plan(id).steps {
+    @changed_hands.put(page, @published.size())
+    if step is :move(to, _) { @changed_hands.put(to, @published.size()) }
+  }
+
   @discard(id)
+}
+
+// An address in a page's step that has changed hands since the step was staged. It may now name a
+// page that the editor didn't mean.
+pub fn ChangeSets.stale_address(self, id: ChangeId, page: Address) -> Address? {
+  Staged { step, publication_count } = try @steps.get((id, page))
+  for named in [some(page), step.destination(), step.successor()] {
+    if named is some(address)
+        and @changed_hands.get(address) is some(count)
+        and count > publication_count {
+      return address
+    }
+  }
+
+  none
 }
 
 pub fn ChangeSets.report(self, id: ChangeId) -> List<Text> {

@@ -53,13 +53,11 @@ pub fn run(edit state: State, edit session: Session, command: Command, now: Mome
       reply.ok("discarded change set {session.change_id()}")
     }
     :stage(instruction) => {
-      steps = staging.stage(edit state, session.change_id(), instruction)
-      lines = steps.map(((page, step)) => reply.step_line(page, step)) + review.problems(
-        state,
-        state.change_sets.plan(session.change_id()),
-        steps.map(step => step.0),
-      )
-      reply.ok("staged {steps.size.with_noun("step", "steps")}", lines)
+      id = session.change_id()
+      steps = staging.stage(edit state, id, instruction)
+      lines = steps.map(((page, step)) => reply.step_line(page, step))
+      problems = review.problems(state, id, state.change_sets.plan(id), steps.map(step => step.0))
+      reply.ok("staged {steps.size.with_noun("step", "steps")}", lines + problems)
     }
     :undo(pages) => {
       count = staging.undo(edit state, session.change_id(), pages)

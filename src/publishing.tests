@@ -74,3 +74,29 @@ test "a code lasts only until its review would read differently" {
   )
   expect console.rejection(line) == "changed"
 }
+
+test "a step is held back if another change set gave one of its addresses to a different page" {
+  var console = console_after("PUT /a A\nPUT /b B\nPUT /c C\nPUT /d D")
+  step = each("RETIRE /a GONE", "MERGE /c /a", "MOVE /c /a TAKEOVER\nMOVE /a /e")
+  console.run("OPEN Slow\n{step}\nMOVE /d /unrelated")
+  line = console.approve()
+
+  _ = console.publish("MOVE /a /b TAKEOVER\nMOVE /b /a TAKEOVER")
+  console.run("RESUME 1")
+  expect console.rejection(line) == "blocked"
+  expect console.send("REVIEW").contains(" stale another change set has altered /a;")
+
+  console.run(step)
+  expect console.approve().starts_with("PUBLISH ")
+}
+
+test "a step for a page that another change set has moved has to be undone" {
+  var console = console_after("PUT /a A\nPUT /b B\nPUT /c C\nOPEN Slow\nRETIRE /a\nMERGE /b /c")
+  _ = console.publish("MOVE /a /x\nMOVE /c /y")
+  console.run("RESUME 1")
+  problems = console.send("REVIEW")
+  expect problems.contains("problem /a not_live ")
+    and problems.contains("problem /b no_successor /c ")
+  console.run("UNDO /a\nMERGE /b /y")
+  expect console.approve().starts_with("PUBLISH ")
+}

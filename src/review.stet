@@ -31,7 +31,7 @@ pub fn Review.new(state: State, id: ChangeId, hosts: [Host]) -> Review {
   Review {
     id,
     redirects: redirect_lines(state.directory, plan),
-    problems: problems(state, plan, plan.steps.keys()),
+    problems: problems(state, id, plan, plan.steps.keys()),
     questions: questions(state, plan, hosts),
     plan,
     relinks,
@@ -121,10 +121,14 @@ fn redirect_lines(directory: Directory, plan: Plan) -> List<Text> {
 // ## What's in the way
 
 // The problems with these pages' steps.
-pub fn problems(state: State, plan: Plan, pages: [Address]) -> List<Text> {
+pub fn problems(state: State, id: ChangeId, plan: Plan, pages: [Address]) -> List<Text> {
   pages.filter_map(page => {
-    conflict = try state.directory.conflict(plan, page, plan.steps[page])
-    "problem {page} {explain(conflict)}"
+    if state.directory.conflict(plan, page, plan.steps[page]) is some(conflict) {
+      return some("problem {page} {explain(conflict)}")
+    }
+
+    stale = try state.change_sets.stale_address(id, page)
+    "problem {page} stale another change set has altered {stale}; stage this again or UNDO it"
   })
 }
 

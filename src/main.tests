@@ -1,7 +1,9 @@
 // These tests run the real main on a simulated network, disk and clock.
+import tasks
 import server/scenarios {
   checkpoint, power_loss, send_sigterm, set_disk_fault, start, wait, write_bytes,
 }
+import ./console { publish_line }
 
 with scenarios
 
@@ -85,5 +87,95 @@ test "a stranger gets a minute to sign in, and an editor may be silent for longe
     wait(2m)
     expect write_bytes("stranger", "", 1s).is_closed()
     expect send("ann", "TREE") == "OK 0 pages"
+  })
+}
+
+fn run_script(connection: Str, script: Str) {
+  for line in script.lines() {
+    expect send(connection, line).lines().last() is some(last) and last.starts_with("OK ")
+  }
+}
+
+test "a change set outlasts its connection and a restart, and another editor can finish it" {
+  with_server(() => {
+    run_script("ann", "PUT /a A\nPUT /b B\nLINKS /b //example.edu/a\nOPEN Renaming\nMOVE /a /c")
+    line = publish_line(send("ann", "REVIEW"))
+    power_loss()
+    start([])
+
+    sign_in("bob")
+    expect send("bob", line).starts_with("ERR no_change_set ")
+    run_script("bob", "RESUME 1")
+    expect send("bob", line).contains("\nrewrite /b //example.edu/a //example.edu/c\n")
+    expect send("bob", "CHANGES").starts_with("published 1 bob ")
+  })
+}
+
+test "a rejected command leaves the change set as it was" {
+  with_server(() => {
+    run_script("ann", "PUT /a A\nOPEN Renaming\nMOVE /a /b")
+    expect send("ann", "MOVE /a /a").starts_with("ERR same ")
+    expect send("ann", "REVIEW").starts_with("move /a /b\n")
+  })
+}
+
+test "when two editors publish clashing change sets at once, one is refused" {
+  with_server(() => {
+    sign_in("bob")
+    run_script("ann", "PUT /a A\nPUT /b B\nOPEN Ann's\nOPEN Bob's\nRESUME 1")
+    (first, second) = each(("MOVE /a /x", "MOVE /b /x"), ("MERGE /a /b", "MERGE /b /a"))
+    run_script("ann", first)
+    run_script("bob", "RESUME 2\n{second}")
+    requests = ["ann", "bob"].map(editor => (editor, publish_line(send(editor, "REVIEW"))))
+
+    replies = simulate(only: [], () => tasks.map(requests, ((editor, line)) => send(editor, line)))
+    expect replies.count(reply => reply.contains("\nOK published ")) == 1
+    expect replies.count(reply => reply.starts_with("ERR blocked ")) == 1
+    expect send("ann", "REDIRECTS").ends_with("\nOK 1 former address")
+  })
+}
+
+test "a link that's added as its page is being retired is never published over" {
+  with_server(() => {
+    sign_in("bob")
+    run_script("ann", "PUT /a A\nPUT /b B\nOPEN Tidying\nRETIRE /a")
+    line = publish_line(send("ann", "REVIEW"))
+    _ = simulate(
+      only: [],
+      () => tasks.all(() => send("ann", line), () => send("bob", "LINKS /b a")),
+    )
+
+    // Either the link came first and raised a question, or it was recorded as dead.
+    if send("ann", "FIND /a").starts_with("page ") {
+      expect send("ann", "REVIEW").contains("\nask /a ")
+    } else {
+      expect send("ann", "REPORT 1") == "retire /a\nOK change set 1"
+      expect send("ann", "SHOW /b") == "page /b B\nlink a gone /a\nOK found"
+    }
+  })
+}
+
+// This runs many times, each with a different fault inside `simulate`: a crash, a power loss, a
+// full disk or a failed sync, at each write and sync in turn.
+test "whatever fails, a publication is saved whole or not at all, and a confirmed one is kept" {
+  with_server(() => {
+    run_script("ann", "PUT /a A\nPUT /b B\nLINKS /b a\nOPEN Renaming\nMOVE /a /c")
+    line = publish_line(send("ann", "REVIEW"))
+    reply = simulate(() => send("ann", line))
+
+    sign_in("bob")
+    seen = ["REDIRECTS", "SHOW /b", "REPORT 1", "RESUME 1"].map(query => send("bob", query))
+    if seen[0] == "OK 0 former addresses" {
+      expect not reply.contains("OK published")
+      expect seen[1] == "page /b B\nlink a reaches /a\nOK found"
+      expect seen[2].starts_with("ERR not_published ")
+      expect publish_line(send("bob", "REVIEW")) == line
+    } else {
+      expect not reply.starts_with("ERR not_saved")
+      expect seen[0] == "redirect /a /c\nOK 1 former address"
+      expect seen[1] == "page /b B\nlink c reaches /c\nOK found"
+      expect seen[2] == "move /a /c\nrewrite /b a c\nOK change set 1"
+      expect seen[3].starts_with("ERR not_open ")
+    }
   })
 }

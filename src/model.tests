@@ -1,0 +1,211 @@
+// Plays random reorganizations against a model that's written from the spec, and shares no code
+// with the console. The model follows pages by identity. Like a content system, it edits its links
+// only as PUBLISH says to, and like a browser, it then follows them.
+import random
+import url
+import ./console { console_after, publish_line, TestConsole }
+
+const addresses: List<Text> = [
+  "/", "/a", "/a/", "/a/b", "/a/b/", "/a/b/c", "/b", "/b/", "/b/a", "/b/c", "/c", "/c/", "/c/a",
+  "/c/b/",
+]
+
+const hrefs: List<Text> = [
+  "a", "b#top", "c?q=1", "./", "../", "../a", "../b/", "b/c", "#top", "/a", "/b/c", "/c/",
+  "https://example.edu/a/", "//example.edu", "https://other.edu/a",
+]
+
+type Page = distinct Int
+type Fate = move(to: Text, is_agreed: Bool) | merge(Page) | replace(Page) | gone | undecided
+
+type Model {
+  homes: Map<Page, Text> = Map(),
+  visits: Map<Text, Page?> = Map(),    // where each known address should take a visitor
+  residents: Map<Text, Page> = Map(),  // the last page to live at each address
+  links: Set<(Page, Text)> = Set(),
+}
+
+fn pick<T: Copy + Owned>(edit rng: random.Rng, choices: [T]) -> T {
+  choices[rng.below(choices.size)]
+}
+
+// The path that a browser asks this site for.
+fn follow(home: Str, href: Str) -> Text? {
+  absolute = url.resolve("https://example.edu{home}", href) else panic("a bad href")
+  path = (try absolute.strip_prefix("https://example.edu")).cut('#').0.cut('?').0
+  if path.is_empty() { "/" } else { path }
+}
+
+fn Model.reached(self, page: Page, href: Str) -> Page? {
+  try @visits.get(try follow(@homes[page], href))
+}
+
+fn Model.grow(edit self, edit console: TestConsole, edit rng: random.Rng) {
+  address = pick(edit rng, addresses)
+  if not @visits.has(address) {
+    page = Page(@visits.size)
+    console.run("PUT {address} {page}")
+    @homes[page] = address
+    @visits[address] = some(page)
+    @residents[address] = page
+  }
+
+  if @homes.is_empty() { return }
+  linker = pick(edit rng, @homes.keys())
+  written = List.filled_by(3, _ => pick(edit rng, hrefs))
+  console.run("LINKS {@homes[linker]} {written.join(" ")}")
+  @links.retain(link => link.0 != linker)
+  for href in written { @links.add((linker, href)) }
+}
+
+fn Model.stage(self, edit console: TestConsole, edit rng: random.Rng) -> Map<Page, Fate> {
+  var fates = Map<Page, Fate>()
+  for _ in 0..=rng.below(3) {
+    (page, other) = (pick(edit rng, @homes.keys()), pick(edit rng, @homes.keys()))
+    (home, to) = (@homes[page], pick(edit rng, addresses))
+    (fate, line): (Fate, Text) = match rng.below(9) {
+      0 if other != page => (:merge(other), "MERGE {home} {@homes[other]}")
+      1 if other != page => (:replace(other), "RETIRE {home} {@homes[other]}")
+      2 => (:gone, "RETIRE {home} GONE")
+      3 | 4 if to != home => (:move(to, false), "MOVE {home} {to}")
+      5..=7 if to != home => (:move(to, true), "MOVE {home} {to} TAKEOVER")
+      else => (:undecided, "RETIRE {home}")
+    }
+
+    console.run(line)
+    fates[page] = fate
+  }
+
+  fates
+}
+
+fn keeps_links(fate: Fate?) -> Bool { fate is none | some(:move(_, _) | :merge(_)) }
+
+fn heir(fates: Map<Page, Fate>, page: Page) -> Page? {
+  match fates.get(page) {
+    none | some(:move(_, _)) => page
+    some(:merge(other) | :replace(other)) => other
+    some(:gone | :undecided) => none
+  }
+}
+
+fn Model.homes_after(self, fates: Map<Page, Fate>) -> Map<Page, Text> {
+  var homes = copy @homes
+  for page, fate in fates {
+    if fate is :move(to, _) { homes[page] = to } else { homes.swap_remove(page) }
+  }
+
+  homes
+}
+
+fn Model.may_publish(self, fates: Map<Page, Fate>) -> Bool {
+  homes = @homes_after(fates)
+  Set.of(homes.values()).size == homes.size and fates.all((page, fate) => match fate {
+    :move(to, is_agreed) => is_agreed or @residents.get(to) is none or @residents[to] == page
+    :merge(other) | :replace(other) => homes.has(other)
+    :gone => true
+    :undecided => @visits.count((_, visited) => visited == some(page)) == 1
+      and not @links.any(
+        link => keeps_links(fates.get(link.0)) and @reached(link.0, link.1) == some(page)
+      )
+  })
+}
+
+fn Model.after(self, fates: Map<Page, Fate>, output: Str) -> Model {
+  var next = Model { homes: @homes_after(fates), residents: @residents }
+  for address, visited in @visits {
+    next.visits[address] = if visited is some(page) { heir(fates, page) } else { none }
+  }
+
+  for page, home in next.homes {
+    next.visits[home] = some(page)
+    next.residents[home] = page
+  }
+
+  for (page, href) in @links {
+    if not keeps_links(fates.get(page)) { continue }
+    holder = heir(fates, page) else panic("a page that keeps its links has an heir")
+    (path, reached) = (follow(@homes[page], href), @reached(page, href))
+    written = edited(output, @homes[page], href) else {
+      expect if reached is some(target) {
+        heir(fates, target) is none
+      } else {
+        path is some(closed) and @visits.has(closed) and next.homes.values().has(closed)
+      }
+
+      continue
+    }
+
+    next.links.add((holder, written))
+    if reached is some(target) {
+      expect heir(fates, target) is some(wanted) and next.reached(holder, written) == some(wanted)
+    } else {
+      expect follow(next.homes[holder], written) == path
+      expect next.reached(holder, written) is none
+        or output.contains("catch {@homes[page]} {href} ")
+    }
+  }
+
+  next
+}
+
+// What PUBLISH said to do with a link.
+fn edited(output: Str, home: Str, href: Str) -> Text? {
+  for line in output.lines() {
+    if line == "unlink {home} {href}" { return none }
+    if line.strip_prefix("rewrite {home} {href} ") is some(written) { return written }
+  }
+
+  href
+}
+
+fn Model.expect_same(self, edit console: TestConsole, output: Str) {
+  table = @visits.keys().sorted().filter_map(address => {
+    page = @visits[address] else return some("gone {address}")
+    if @homes[page] == address { none } else { "redirect {address} {@homes[page]}" }
+  })
+
+  expect output.lines().filter(line => line.cut(' ').0 is "redirect" | "gone").join("\n")
+    == table.join("\n")
+
+  for page, home in @homes {
+    shown = console.send("SHOW {home}")
+    expect shown.starts_with("page {home} {page}\n")
+    stored =
+      shown.lines().filter_map(line => line.strip_prefix("link ").map(rest => copy rest.cut(' ').0))
+    expect stored == @links.keys().filter(link => link.0 == page).map(link => copy link.1).sorted()
+  }
+}
+
+// Returns the number of change sets that were published.
+fn play(seed: u64) -> Int {
+  var rng = random.new(seed), console = console_after(""), model = Model {}, published = 0
+  for _ in 0..4 { model.grow(edit console, edit rng) }
+
+  for _ in 0..12 {
+    model.grow(edit console, edit rng)
+    if model.homes.is_empty() { break }
+    console.run("OPEN Round")
+    fates = model.stage(edit console, edit rng)
+    review = console.send("REVIEW")
+    expect review.contains("\nOK ready") == model.may_publish(fates)
+    if not model.may_publish(fates) { continue }
+
+    output = console.send(publish_line(review))
+    expect output.contains("\nOK published ")
+    model = model.after(fates, output)
+    model.expect_same(edit console, output)
+    published += 1
+  }
+
+  published
+}
+
+test "the console agrees with the model, and the runs publish often enough to show it" {
+  var published = 0
+  for seed in 0..200 { published += play(u64(seed)) }
+
+  expect published > 1_000
+}
+
+test "the console agrees with the model from any seed" (seed: u64) { _ = play(seed) }

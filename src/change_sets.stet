@@ -7,6 +7,7 @@ import ./rejection { Rejection }
 
 const max_open = 100
 const max_steps = 10_000  // in one change set
+const lines_per_report_part = 100
 
 pub type ChangeId = distinct Int
 
@@ -14,7 +15,8 @@ pub data ChangeSet { title: Title, opened_by: Text }
 
 pub data Publication { title: Title, published_by: Text, at: Moment }
 
-data Report { lines: List<Text> }
+// A report is saved in parts, since one large row would hold up the server as it was written.
+data ReportPart { lines: List<Text> }
 
 // `publication_count` is how many change sets had been published when the step was staged.
 data Staged { step: Step, publication_count: Int }
@@ -24,7 +26,7 @@ pub type ChangeSets {
   pub readonly open: store.Table<ChangeId, ChangeSet> = store.Table(),
   steps: store.Table<(ChangeId, Address), Staged> = store.Table(),
   pub readonly published: store.Table<ChangeId, Publication> = store.Table(),
-  reports: store.Table<ChangeId, Report> = store.Table(),
+  reports: store.Table<(ChangeId, Int), ReportPart> = store.Table(),
 
   // For each address that a page has left or moved to, the count of publications just afterwards.
   changed_hands: store.Table<Address, Int> = store.Table(),
@@ -78,7 +80,10 @@ pub fn ChangeSets.mark_published(
 ) {
   change_set = @open.get(id) else fail Rejection.not_open
   @published.insert(id, Publication { title: change_set.title, published_by: editor, at: now })
-  @reports.insert(id, Report { lines: copy report })
+  for number, part in report.chunks(lines_per_report_part).list() {
+    @reports.insert((id, number), ReportPart { lines: copy part })
+  }
+
   for page, step in @plan(id).steps {
     @changed_hands.put(page, @published.size())
     if step is :move(to, _) { @changed_hands.put(to, @published.size()) }
@@ -103,5 +108,6 @@ pub fn ChangeSets.stale_address(self, id: ChangeId, page: Address) -> Address? {
 }
 
 pub fn ChangeSets.report(self, id: ChangeId) -> List<Text> {
-  (@reports.get(id) else fail Rejection.not_published).lines
+  if not @published.has(id) { fail Rejection.not_published }
+  @reports.all().under(id).values().flat_map(part => copy part.lines)
 }

@@ -6,6 +6,7 @@ import tasks
 import server/config
 import server/listener
 import server/saved_state
+import ./budget
 import ./href { Host }
 import ./state { database }
 import ./talk
@@ -17,6 +18,9 @@ data Options is cli.Cli {
   data: cli.File,       // the folder for the console's data
   host: Hosts,          // a name in the site's absolute links; repeat it for each one
 }
+
+// A publication writes its links and redirects, its report and its steps.
+const store_options = saved_state.Options { max_change_bytes: 4 * budget.max_bytes }
 
 fn run_listener(address: net.Address, editors: config.Tokens, hosts: [Host]) {
   has_listened = listener.serve(
@@ -34,7 +38,7 @@ fn main() {
   system.private_file_modes()
   options = cli.read<Options>("reorganize")
   editors = config.tokens_from_env("EDITORS")
-  with saved_state.Store = database.open_in(options.data.path()) {
+  with saved_state.Store = database.open_in(options.data.path(), store_options) {
     database.upkeep().run(() => run_listener(options.listen, editors, options.host))
   }
 }

@@ -19,7 +19,7 @@ pub table Rejection | explanation: Str {
   same              | "a page can't be its own destination or successor"
   not_published     | "that change set hasn't been published; see CHANGES"
   changed           | "that code isn't from an up-to-date review; REVIEW again"
-  too_large         | "the change set affects over 250000 links; split it"
+  too_large         | "the change set affects too many links and redirects; split it"
   blocked           | "the change set has problems or open questions; see REVIEW"
   full              | "the console has no room for more of those"
 }

@@ -1,34 +1,37 @@
 // What a plan does to the links on the site's pages.
 import ./address { Address }
+import ./budget { Budget }
 import ./directory { Directory }
 import ./href { Host }
 import ./links { Link, Links }
 import ./plan { Plan }
-import ./rejection { Rejection }
-
-// Other editors' writes wait while a publication is saved, so its size is limited.
-const max_affected_links = 250_000
 
 // `link` is as it is before the plan is published. `href` is none if the link has to be removed.
 pub data Relink { link: Link, href: Text? }
 
 // Every link that the plan could affect, in order, apart from those that retire with their page.
-pub fn relinks(directory: Directory, links: Links, plan: Plan, hosts: [Host]) -> List<Relink> {
-  var affected = Set<Link>()
+pub fn relinks(
+  directory: Directory,
+  links: Links,
+  plan: Plan,
+  hosts: [Host],
+  edit budget: Budget,
+) -> List<Relink> {
+  var found = Map<Link, Relink>()
   for page, step in plan.steps {
-    if step is not :retire(_) { affected.extend(links.on_page(page)) }
-    for address in [page] + directory.former_addresses(page) {
-      affected.extend(links.to_address(address, hosts))
+    var addresses = [page] + directory.former_addresses(page)
+    if step is :move(to, _) { addresses.push(to) }
+    for link in links.on_page(page)
+        + addresses.flat_map(address => links.to_address(address, hosts)) {
+      if plan.retires(link.page) or found.has(link) { continue }
+      home = new_page(plan, link)
+      written = href_after(directory, plan, link, home, hosts)
+      budget.spend(link.page.size + link.href.size + home.size + (written?.size else 0))
+      found[link] = Relink { link, href: written }
     }
-
-    if step is :move(to, _) { affected.extend(links.to_address(to, hosts)) }
-    if affected.size > max_affected_links { fail Rejection.too_large }
   }
 
-  affected.keys().sorted().filter(link => not plan.retires(link.page)).map(link => Relink {
-    link,
-    href: href_after(directory, plan, link, new_page(plan, link), hosts),
-  })
+  found.keys().sorted().map(link => found[link])
 }
 
 // Where a link is afterwards.

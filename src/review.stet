@@ -2,6 +2,7 @@
 import codec
 import sha256
 import ./address { Address }
+import ./budget { Budget }
 import ./change_sets { ChangeId }
 import ./directory { Conflict, Directory }
 import ./href { Host }
@@ -24,13 +25,14 @@ pub type Review {
 
 pub fn Review.new(state: State, id: ChangeId, hosts: [Host]) -> Review {
   plan = state.change_sets.plan(id)
-  relinks = relinking.relinks(state.directory, state.links, plan, hosts)
+  var budget = Budget()
+  relinks = relinking.relinks(state.directory, state.links, plan, hosts, edit budget)
   effects = page_lines(state.directory, plan)
     + relinks.flat_map(relink => link_lines(state.directory, plan, relink, hosts))
-    + referrer_lines(state, plan)
+    + referrer_lines(state, plan, edit budget)
   Review {
     id,
-    redirects: redirect_lines(state.directory, plan),
+    redirects: redirect_lines(state.directory, plan, edit budget),
     problems: problems(state, id, plan, plan.steps.keys()),
     questions: questions(state, plan, hosts),
     plan,
@@ -91,7 +93,7 @@ fn link_lines(directory: Directory, plan: Plan, relink: Relink, hosts: [Host]) -
 }
 
 // The console can't rewrite other sites' links, so it lists those that would lose their page.
-fn referrer_lines(state: State, plan: Plan) -> List<Text> {
+fn referrer_lines(state: State, plan: Plan, edit budget: Budget) -> List<Text> {
   var lost = Set<Address>()
   for page, step in plan.steps {
     if plan.home_of(page) is none { lost.extend([page] + state.directory.former_addresses(page)) }
@@ -101,21 +103,30 @@ fn referrer_lines(state: State, plan: Plan) -> List<Text> {
     }
   }
 
-  lost.keys()
-    .sorted()
-    .flat_map(address => state.links.referrers_of(address))
-    .map(referrer => "break {referrer.url} {referrer.address}")
+  var lines = List<Text>()
+  for address in lost.keys().sorted() {
+    for referrer in state.links.referrers_of(address) {
+      budget.spend(referrer.url.size + address.size)
+      lines.push("break {referrer.url} {address}")
+    }
+  }
+
+  lines
 }
 
-fn redirect_lines(directory: Directory, plan: Plan) -> List<Text> {
-  plan.steps.keys()
-    .flat_map(page => [page] + directory.former_addresses(page))
-    .sorted()
-    .filter(address => not plan.arrivals.has(address))
-    .filter_map(
-      address => directory.entries.get(address)
-        .map(entry => reply.entry_line(address, entry.after(plan, address)))
-    )
+fn redirect_lines(directory: Directory, plan: Plan, edit budget: Budget) -> List<Text> {
+  var lines = List<Text>()
+  for page, _ in plan.steps {
+    for address in [page] + directory.former_addresses(page) {
+      if plan.arrivals.has(address) { continue }
+      entry = directory.entries.get(address) else panic("no address is ever forgotten")
+      line = reply.entry_line(address, entry.after(plan, address))
+      budget.spend(line.size + page.size)
+      lines.push(line)
+    }
+  }
+
+  lines
 }
 
 // ## What's in the way

@@ -125,3 +125,17 @@ test "a dead link never starts to reach a page unannounced" {
   expect console.reviewed("unlink") == "unlink /d/c /closed"
   expect console.reviewed("catch") == "catch /d/c ../planned /planned\ncatch /d/c /planned /planned"
 }
+
+test "a change set that's too large to publish is refused at review" {
+  folder = "/{"x".repeat(980)}/"
+  var console = console_after("OPEN Huge")
+  for page in 0..12 {
+    console.run(
+      "PUT /d/{page} Page\nLINKS /d/{page} {List.filled_by(10_000, i => "#{i}").join(" ")}"
+    )
+  }
+
+  console.run("MOVE /d/* {folder}*")
+  expect console.rejection("REVIEW") == "too_large"
+  expect console.rejection("PUBLISH 0") == "too_large"
+}

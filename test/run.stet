@@ -1,0 +1,98 @@
+// Runs the built server on real sockets and a real disk. It publishes a change set of the most
+// steps allowed, kills the server, and checks that the publication is still there.
+import exec
+import net
+import settings
+import streams
+import tasks
+
+const page_count = 10_000
+const links_per_page = 20
+const client_count = 20
+const token: Literal = "0123456789abcdef0123"
+
+type Client { socket: net.Conn, lines: streams.LineReader }
+
+fn sign_in(port: net.Port) -> Client {
+  var client = Client {
+    socket: net.connect("127.0.0.1", port),
+    lines: streams.LineReader.new_fail_fast(4_096),
+  }
+
+  _ = client.receive()
+  _ = client.send("LOGIN {token}")
+  client
+}
+
+// Returns the reply's lines, which have to end with OK.
+fn Client.send(edit self, line: Str) -> List<Text> {
+  @socket.add("{line}\n")
+  @receive()
+}
+
+fn Client.receive(edit self) -> List<Text> {
+  var reply = List<Text>()
+  while @socket.next_line(edit @lines) {
+    line = @lines.line().utf8_lossy()
+    if line.starts_with("ERR ") { panic("the server said {line}") }
+    reply.push(line)
+    if line.starts_with("OK ") { return reply }
+  }
+
+  panic("the server closed the connection")
+}
+
+fn check_count(reply: [Text], word: Str, expected: Int) {
+  count = reply.count(line => line.starts_with("{word} "))
+  if count != expected {
+    panic("expected {expected} lines of {word}, and got {count}")
+  }
+}
+
+fn start_server(port: net.Port) -> exec.Child {
+  program = Env.get("PROGRAM") else panic("PROGRAM isn't set")
+  arguments = ["--listen", "127.0.0.1:{port}", "--data", "data", "--host", "example.edu"]
+  start = exec.Start {
+    output: :pipe,
+    error: :inherit,
+    settings: [exec.EnvVar { name: "EDITORS", value: "ann:{token}" }],
+  }
+
+  :started(server) =
+    exec.start(exec.any_program(program, arguments), start) else panic("the server didn't start")
+  if Exec.stream(server, :output)?.next() is none { panic("the server didn't start") }
+  server
+}
+
+fn load_site(port: net.Port) {
+  _ = tasks.map_index(client_count, first => {
+    var client = sign_in(port)
+    for page in first..page_count by client_count {
+      hrefs = List.filled_by(links_per_page, i => "../astro/{(page + i) % page_count}")
+      _ = client.send("PUT /astro/{page} Page {page}")
+      _ = client.send("LINKS /astro/{page} {hrefs.join(" ")}")
+    }
+  })
+}
+
+fn main() {
+  port = settings.port("PORT") else panic("PORT isn't set")
+  server = start_server(port)
+  load_site(port)
+
+  var editor = sign_in(port)
+  _ = editor.send("OPEN The merger")
+  check_count(editor.send("MOVE /astro/* /physics/sky/*"), "move", page_count)
+  published =
+    editor.send(editor.send("REVIEW").last()?.cut_text("; send ").1 else panic("not ready"))
+  check_count(published, "rewrite", page_count * links_per_page)
+  check_count(published, "redirect", page_count)
+
+  _ = exec.stop(server, :kill, 10s)
+  restarted = start_server(port)
+  editor = sign_in(port)
+  check_count(editor.send("REDIRECTS"), "redirect", page_count)
+  check_count(editor.send("REPORT 1"), "rewrite", page_count * links_per_page)
+  check_count(editor.send("SHOW /physics/sky/0"), "from", links_per_page)
+  if exec.stop(restarted, :term, 20s) is not :exited(0) { panic("the server didn't stop cleanly") }
+}

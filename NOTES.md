@@ -12,3 +12,18 @@
 4. A page that visitors' links still point at isn't retired until an editor gives it a successor or says that it's gone.
 5. What's published is what was reviewed. It's saved whole or not at all, and a confirmed publication survives a crash.
 6. Only a signed-in editor can see or change anything.
+
+## Other rules
+- Addresses are case-sensitive, and `/a`, `/a/` and `/a/index.html` are three addresses. Record an alias with `FORMER`. Dot segments, repeated slashes and percent escapes don't make an address different.
+- An absolute link is the site's own if it's http or https, and its host is a `--host`, with no port but 80 or 443 unless `--host` gives one. A page's `<base>` isn't known, so record such a page's links from the root.
+- A rewritten link keeps its style (absolute, from the root or relative), its query and its fragment. An affected link that went through a redirect is pointed straight at the page.
+- A relative link to something that isn't in the inventory, such as a picture, is rewritten so that it still asks for the same address. Put a file in the inventory to have it move with its folder.
+- Links to a page that's retired with no successor are removed. So are links to a gone address that a move takes over.
+- A page needs `TAKEOVER` for any address that the console knows, even one that's being vacated in the same change set, except one that the page itself moved away from. An address from `FORMER` or a merged page doesn't count as its own. A wildcard can't take over, and nothing can take the address of a page that stays.
+- A former address can't be edited or given a new page directly. Move a page onto it with `TAKEOVER`.
+- A successor has to be a page that stays or moves. If it's merged or retired in the same change set, the editor has to choose again. It may be named by its new address, if no page is there now.
+- Staging a page again replaces its step. A wildcard skips pages that have a step, except that `RETIRE folder/*` also answers those with no successor yet, and never retires the successor.
+- A step is stale, and has to be staged again or undone, once another publication has moved, merged or retired a page at an address that it names, or moved one there.
+- A review's code is good for as long as the review would read the same.
+- Every editor can work in, publish or discard any change set. An open one is kept across connections and restarts.
+- A connection is closed if its first line isn't a good `LOGIN`, after a minute's silence before that, and after 30 minutes' silence later.

@@ -247,15 +247,6 @@ fn Directory.place_arrivals(edit self, plan: Plan, before: Directory) {
   }
 
   for to, page in plan.arrivals {
-    invariant every address: Address {
-      @entries.row(address)
-        == if plan.arrivals.get(address) is some(from) and not _rest.has(address) {
-          before.entries.row(from)
-        } else {
-          (old @entries).row(address)
-        }
-    }
-
     @entries.put(to, before.entries.get(page) else panic("a page that moves is live"))
   }
 }

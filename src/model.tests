@@ -15,6 +15,9 @@ const hrefs: List<Text> = [
   "https://example.edu/a/", "//example.edu", "https://other.edu/a",
 ]
 
+const edit_words = ["move", "merge", "retire", "takeover", "rewrite", "unlink", "catch", "break"]
+const other_sites: List<Text> = ["https://news.org/story", "http://blog.org/"]
+
 type Page = distinct Int
 type Fate = move(to: Text, is_agreed: Bool) | merge(Page) | replace(Page) | gone | undecided
 
@@ -23,10 +26,15 @@ type Model {
   visits: Map<Text, Page?> = Map(),    // where each known address should take a visitor
   residents: Map<Text, Page> = Map(),  // the last page to live at each address
   links: Set<(Page, Text)> = Set(),
+  referrers: Set<(Text, Text)> = Set(),  // another site's page, and the address that it links to
 }
 
 fn pick<T: Copy + Owned>(edit rng: random.Rng, choices: [T]) -> T {
   choices[rng.below(choices.size)]
+}
+
+fn lines_of(output: Str, words: [Str]) -> List<Text> {
+  output.lines().filter(line => words.has(line.cut(' ').0)).map(line => copy line)
 }
 
 // The path that a browser asks this site for.
@@ -40,23 +48,62 @@ fn Model.reached(self, page: Page, href: Str) -> Page? {
   try @visits.get(try follow(@homes[page], href))
 }
 
+// Whether an address is or was in use, other than as this page's own.
+fn Model.is_anothers(self, address: Str, page: Page) -> Bool {
+  @visits.has(address) and @residents.get(address) != some(page)
+}
+
+// ## Taking inventory
+
 fn Model.grow(edit self, edit console: TestConsole, edit rng: random.Rng) {
-  address = pick(edit rng, addresses)
-  if not @visits.has(address) {
-    page = Page(@visits.size)
-    console.run("PUT {address} {page}")
-    @homes[page] = address
-    @visits[address] = some(page)
-    @residents[address] = page
+  @add_page(edit console, pick(edit rng, addresses))
+  if rng.below(5) == 0 { @add_former(edit console, edit rng) }
+  if rng.below(3) == 0 { @set_referrers(edit console, edit rng) }
+  if not @homes.is_empty() { @set_links(edit console, edit rng) }
+}
+
+fn Model.add_page(edit self, edit console: TestConsole, address: Str) {
+  if @visits.has(address) {
+    if not @homes.values().has(address) { expect console.rejection("PUT {address} New") == "taken" }
+    return
   }
 
-  if @homes.is_empty() { return }
+  page = Page(@visits.size)
+  console.run("PUT {address} {page}")
+  @homes[page] = address
+  @visits[address] = some(page)
+  @residents[address] = page
+}
+
+fn Model.add_former(edit self, edit console: TestConsole, edit rng: random.Rng) {
+  address = pick(edit rng, addresses)
+  successor = pick(edit rng, @visits.keys() + ["GONE"])
+  line = "FORMER {address} {successor}"
+  if @visits.has(address) {
+    expect console.rejection(line) == "taken"
+  } else {
+    console.run(line)
+    @visits[address] = if successor == "GONE" { none } else { @visits[successor] }
+  }
+}
+
+fn Model.set_referrers(edit self, edit console: TestConsole, edit rng: random.Rng) {
+  address = pick(edit rng, @visits.keys())
+  urls = List.filled_by(rng.below(3), _ => pick(edit rng, other_sites))
+  console.run("REFERRERS {address} {urls.join(" ")}")
+  @referrers.retain(referrer => referrer.1 != address)
+  for site in urls { @referrers.add((site, address)) }
+}
+
+fn Model.set_links(edit self, edit console: TestConsole, edit rng: random.Rng) {
   linker = pick(edit rng, @homes.keys())
   written = List.filled_by(3, _ => pick(edit rng, hrefs))
   console.run("LINKS {@homes[linker]} {written.join(" ")}")
   @links.retain(link => link.0 != linker)
   for href in written { @links.add((linker, href)) }
 }
+
+// ## Staging
 
 fn Model.stage(self, edit console: TestConsole, edit rng: random.Rng) -> Map<Page, Fate> {
   var fates = Map<Page, Fate>()
@@ -78,6 +125,8 @@ fn Model.stage(self, edit console: TestConsole, edit rng: random.Rng) -> Map<Pag
 
   fates
 }
+
+// ## What publishing should do
 
 fn keeps_links(fate: Fate?) -> Bool { fate is none | some(:move(_, _) | :merge(_)) }
 
@@ -101,18 +150,21 @@ fn Model.homes_after(self, fates: Map<Page, Fate>) -> Map<Page, Text> {
 fn Model.may_publish(self, fates: Map<Page, Fate>) -> Bool {
   homes = @homes_after(fates)
   Set.of(homes.values()).size == homes.size and fates.all((page, fate) => match fate {
-    :move(to, is_agreed) => is_agreed or @residents.get(to) is none or @residents[to] == page
+    :move(to, is_agreed) => is_agreed or not @is_anothers(to, page)
     :merge(other) | :replace(other) => homes.has(other)
     :gone => true
-    :undecided => @visits.count((_, visited) => visited == some(page)) == 1
-      and not @links.any(
-        link => keeps_links(fates.get(link.0)) and @reached(link.0, link.1) == some(page)
-      )
+    :undecided => not @has_visitors(fates, page)
   })
 }
 
+fn Model.has_visitors(self, fates: Map<Page, Fate>, page: Page) -> Bool {
+  @visits.count((_, visited) => visited == some(page)) > 1
+    or @referrers.any(referrer => @visits[referrer.1] == some(page))
+    or @links.any(link => keeps_links(fates.get(link.0)) and @reached(link.0, link.1) == some(page))
+}
+
 fn Model.after(self, fates: Map<Page, Fate>, output: Str) -> Model {
-  var next = Model { homes: @homes_after(fates), residents: @residents }
+  var next = Model { homes: @homes_after(fates), residents: @residents, referrers: @referrers }
   for address, visited in @visits {
     next.visits[address] = if visited is some(page) { heir(fates, page) } else { none }
   }
@@ -159,14 +211,55 @@ fn edited(output: Str, home: Str, href: Str) -> Text? {
   href
 }
 
-fn Model.expect_same(self, edit console: TestConsole, output: Str) {
-  table = @visits.keys().sorted().filter_map(address => {
-    page = @visits[address] else return some("gone {address}")
-    if @homes[page] == address { none } else { "redirect {address} {@homes[page]}" }
-  })
+// ## What the console should say
 
-  expect output.lines().filter(line => line.cut(' ').0 is "redirect" | "gone").join("\n")
-    == table.join("\n")
+fn Model.line_for(self, address: Str) -> Text {
+  page = @visits[address] else return "gone {address}"
+  if @homes[page] == address {
+    "page {address} {page}"
+  } else {
+    "redirect {address} {@homes[page]}"
+  }
+}
+
+fn Model.redirect_table(self) -> List<Text> {
+  @visits.keys()
+    .sorted()
+    .map(address => @line_for(address))
+    .filter(line => not line.starts_with("page "))
+}
+
+fn Model.expect_questions(self, fates: Map<Page, Fate>, review: Str) {
+  asked = fates.keys().filter(page => fates[page] is :undecided and @has_visitors(fates, page))
+  expect lines_of(review, ["ask"]).map(line => copy line.words().list()[1])
+    == asked.map(page => @homes[page]).sorted()
+}
+
+// The review has to show each takeover, each loss to another site, and each new line of the table.
+fn Model.expect_foretold(self, next: Model, fates: Map<Page, Fate>, review: Str) {
+  var takeovers = List<Text>(), breaks = List<Text>()
+  for page, home in next.homes {
+    if @is_anothers(home, page) { takeovers.push("takeover {home} was {@line_for(home)}") }
+  }
+
+  for (site, address) in @referrers {
+    page = @visits[address] else continue
+    if heir(fates, page) is none or next.visits[address] != heir(fates, page) {
+      breaks.push("break {site} {address}")
+    }
+  }
+
+  expect lines_of(review, ["takeover"]).sorted() == takeovers.sorted()
+  expect lines_of(review, ["break"]).sorted() == breaks.sorted()
+
+  (earlier, later) = (@redirect_table(), next.redirect_table())
+  foretold = lines_of(review, ["redirect", "gone"])
+  expect foretold.all(line => later.has(line))
+  expect later.all(line => earlier.has(line) or foretold.has(line))
+}
+
+fn Model.expect_same(self, edit console: TestConsole, output: Str) {
+  expect lines_of(output, ["redirect", "gone"]) == @redirect_table()
 
   for page, home in @homes {
     shown = console.send("SHOW {home}")
@@ -174,8 +267,21 @@ fn Model.expect_same(self, edit console: TestConsole, output: Str) {
     stored =
       shown.lines().filter_map(line => line.strip_prefix("link ").map(rest => copy rest.cut(' ').0))
     expect stored == @links.keys().filter(link => link.0 == page).map(link => copy link.1).sorted()
+
+    inbound = @links
+        .filter(link => @reached(link.0, link.1) == some(page))
+        .map(link => "from {@homes[link.0]} {link.1}")
+      + @referrers
+        .filter(referrer => @visits[referrer.1] == some(page))
+        .map(referrer => "referrer {referrer.0} {referrer.1}")
+      + @visits.keys()
+        .filter(address => address != home and @visits[address] == some(page))
+        .map(address => "former {address}")
+    expect lines_of(shown, ["from", "referrer", "former"]).sorted() == inbound.sorted()
   }
 }
+
+// ## Playing
 
 // Returns the number of change sets that were published.
 fn play(seed: u64) -> Int {
@@ -189,11 +295,15 @@ fn play(seed: u64) -> Int {
     fates = model.stage(edit console, edit rng)
     review = console.send("REVIEW")
     expect review.contains("\nOK ready") == model.may_publish(fates)
+    model.expect_questions(fates, review)
     if not model.may_publish(fates) { continue }
 
     output = console.send(publish_line(review))
     expect output.contains("\nOK published ")
-    model = model.after(fates, output)
+    next = model.after(fates, output)
+    model.expect_foretold(next, fates, review)
+    expect lines_of(output, edit_words) == lines_of(review, edit_words)
+    model = next
     model.expect_same(edit console, output)
     published += 1
   }

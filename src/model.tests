@@ -10,6 +10,8 @@ const addresses: List<Text> = [
   "/c/b/",
 ]
 
+const folders: List<Text> = ["/", "/a/", "/a/b/", "/b/", "/c/"]
+
 const hrefs: List<Text> = [
   "a", "b#top", "c?q=1", "./", "../", "../a", "../b/", "b/c", "#top", "/a", "/b/c", "/c/",
   "https://example.edu/a/", "//example.edu", "https://other.edu/a",
@@ -105,25 +107,101 @@ fn Model.set_links(edit self, edit console: TestConsole, edit rng: random.Rng) {
 
 // ## Staging
 
-fn Model.stage(self, edit console: TestConsole, edit rng: random.Rng) -> Map<Page, Fate> {
-  var fates = Map<Page, Fate>()
-  for _ in 0..=rng.below(3) {
-    (page, other) = (pick(edit rng, @homes.keys()), pick(edit rng, @homes.keys()))
-    (home, to) = (@homes[page], pick(edit rng, addresses))
-    (fate, line): (Fate, Text) = match rng.below(9) {
-      0 if other != page => (:merge(other), "MERGE {home} {@homes[other]}")
-      1 if other != page => (:replace(other), "RETIRE {home} {@homes[other]}")
-      2 => (:gone, "RETIRE {home} GONE")
-      3 | 4 if to != home => (:move(to, false), "MOVE {home} {to}")
-      5..=7 if to != home => (:move(to, true), "MOVE {home} {to} TAKEOVER")
-      else => (:undecided, "RETIRE {home}")
-    }
+// What an editor meant by a step.
+data Intent { page: Page, fate: Fate }
 
-    console.run(line)
-    fates[page] = fate
+// A change set's steps, each under the address that its page had when it was staged.
+type Draft { intents: Map<Text, Intent> = Map() }
+
+fn Draft.fates(self) -> Map<Page, Fate> {
+  Map.of(@intents.values(), intent => (intent.page, intent.fate))
+}
+
+fn Model.intend(self, edit draft: Draft, page: Page, fate: Fate) {
+  draft.intents[@homes[page]] = Intent { page, fate }
+}
+
+fn Model.stage(self, edit draft: Draft, edit console: TestConsole, edit rng: random.Rng) {
+  match rng.below(12) {
+    0 | 1 => @move_folder(edit draft, edit console, edit rng)
+    2 => @retire_folder(edit draft, edit console, edit rng)
+    3 => draft.undo(edit console, pick(edit rng, draft.intents.keys() + ["/a/*", "/b/*", "/c"]))
+    else => @stage_page(edit draft, edit console, edit rng)
+  }
+}
+
+fn Model.stage_page(self, edit draft: Draft, edit console: TestConsole, edit rng: random.Rng) {
+  (page, other) = (pick(edit rng, @homes.keys()), pick(edit rng, @homes.keys()))
+  (home, to) = (@homes[page], pick(edit rng, addresses))
+  (fate, line): (Fate, Text) = match rng.below(9) {
+    0 if other != page => (:merge(other), "MERGE {home} {@name_for(draft, other)}")
+    1 if other != page => (:replace(other), "RETIRE {home} {@homes[other]}")
+    2 => (:gone, "RETIRE {home} GONE")
+    3 | 4 if to != home => (:move(to, false), "MOVE {home} {to}")
+    5..=7 if to != home => (:move(to, true), "MOVE {home} {to} TAKEOVER")
+    else => (:undecided, "RETIRE {home}")
   }
 
-  fates
+  console.run(line)
+  @intend(edit draft, page, fate)
+}
+
+// The address that a page is moving to, if that can only mean this page, or else the one it has.
+fn Model.name_for(self, draft: Draft, page: Page) -> Text {
+  if draft.intents.get(@homes[page])?.fate is some(:move(to, _))
+      and not @homes.values().has(to)
+      and draft.intents.count((_, intent) => intent.fate is :move(other, _) and other == to) == 1 {
+    return to
+  }
+
+  @homes[page]
+}
+
+fn Model.pages_under(self, folder: Str) -> List<Page> {
+  @homes.keys().filter(page => @homes[page].starts_with(folder))
+}
+
+fn Model.move_folder(self, edit draft: Draft, edit console: TestConsole, edit rng: random.Rng) {
+  from = pick(edit rng, folders)
+  to = pick(edit rng, folders.filter(folder => folder != from))
+  pages = @pages_under(from).filter(page => not draft.intents.has(@homes[page]))
+  expect_steps(console.send("MOVE {from}* {to}*"), "staged", pages.size)
+  for page in pages {
+    @intend(edit draft, page, :move(to + @homes[page][from.size..], false))
+  }
+}
+
+fn Model.retire_folder(self, edit draft: Draft, edit console: TestConsole, edit rng: random.Rng) {
+  (folder, other) = (pick(edit rng, folders), pick(edit rng, @homes.keys()))
+  (fate, word): (Fate, Text) = match rng.below(3) {
+    0 => (:replace(other), @name_for(draft, other))
+    1 => (:gone, "GONE")
+    else => (:undecided, "")
+  }
+
+  pages = @pages_under(folder).filter(
+    page => draft.intents.get(@homes[page])?.fate is none | some(:undecided)
+      and fate != :replace(page)
+  )
+  expect_steps(console.send("RETIRE {folder}* {word}"), "staged", pages.size)
+  for page in pages { @intend(edit draft, page, fate) }
+}
+
+fn Draft.undo(edit self, edit console: TestConsole, pages: Str) {
+  size = @intents.size
+  @intents.retain((address, _) => {
+    if pages.strip_suffix("*") is some(folder) {
+      not address.starts_with(folder)
+    } else {
+      address != pages
+    }
+  })
+
+  expect_steps(console.send("UNDO {pages}"), "removed", size - @intents.size)
+}
+
+fn expect_steps(response: Str, verb: Str, count: Int) {
+  expect response.contains(if count == 0 { "ERR no_match " } else { "OK {verb} {count} step" })
 }
 
 // ## What publishing should do
@@ -148,6 +226,7 @@ fn Model.homes_after(self, fates: Map<Page, Fate>) -> Map<Page, Text> {
 }
 
 fn Model.may_publish(self, fates: Map<Page, Fate>) -> Bool {
+  if fates.is_empty() { return false }
   homes = @homes_after(fates)
   Set.of(homes.values()).size == homes.size and fates.all((page, fate) => match fate {
     :move(to, is_agreed) => is_agreed or not @is_anothers(to, page)
@@ -290,9 +369,11 @@ fn play(seed: u64) -> Int {
 
   for _ in 0..12 {
     model.grow(edit console, edit rng)
-    if model.homes.is_empty() { break }
+    if model.homes.is_empty() { continue }
     console.run("OPEN Round")
-    fates = model.stage(edit console, edit rng)
+    var draft = Draft {}
+    for _ in 0..=rng.below(4) { model.stage(edit draft, edit console, edit rng) }
+    fates = draft.fates()
     review = console.send("REVIEW")
     expect review.contains("\nOK ready") == model.may_publish(fates)
     model.expect_questions(fates, review)

@@ -50,6 +50,14 @@ fn Model.reached(self, page: Page, href: Str) -> Page? {
   try @visits.get(try follow(@homes[page], href))
 }
 
+fn Model.living_at(self, address: Str) -> Page? {
+  for page, home in @homes {
+    if home == address { return page }
+  }
+
+  none
+}
+
 // Whether an address is or was in use, other than as this page's own.
 fn Model.is_anothers(self, address: Str, page: Page) -> Bool {
   @visits.has(address) and @residents.get(address) != some(page)
@@ -66,7 +74,7 @@ fn Model.grow(edit self, edit console: TestConsole, edit rng: random.Rng) {
 
 fn Model.add_page(edit self, edit console: TestConsole, address: Str) {
   if @visits.has(address) {
-    if not @homes.values().has(address) { expect console.rejection("PUT {address} New") == "taken" }
+    if @living_at(address) is none { expect console.rejection("PUT {address} New") == "taken" }
     return
   }
 
@@ -107,18 +115,35 @@ fn Model.set_links(edit self, edit console: TestConsole, edit rng: random.Rng) {
 
 // ## Staging
 
-// What an editor meant by a step.
-data Intent { page: Page, fate: Fate }
+// What an editor meant by a step, and the addresses that they used to say it.
+data Intent { page: Page, fate: Fate, named: List<Text>, is_stale: Bool = false }
 
 // A change set's steps, each under the address that its page had when it was staged.
-type Draft { intents: Map<Text, Intent> = Map() }
+type Draft { number: Int, intents: Map<Text, Intent> = Map(), approved_review: Text? = none }
 
 fn Draft.fates(self) -> Map<Page, Fate> {
   Map.of(@intents.values(), intent => (intent.page, intent.fate))
 }
 
 fn Model.intend(self, edit draft: Draft, page: Page, fate: Fate) {
-  draft.intents[@homes[page]] = Intent { page, fate }
+  var named: List<Text> = [@homes[page]]
+  if fate is :move(to, _) { named.push(to) }
+  if fate is :merge(other) | :replace(other) { named.push(@homes[other]) }
+  draft.intents[@homes[page]] = Intent { page, fate, named }
+}
+
+// Notes that another change set was published.
+fn Draft.outdate(edit self, earlier: Model, later: Model) {
+  for address in @intents.keys() {
+    edit intent = @intents[address]
+    if intent.named.any(name => earlier.living_at(name) != later.living_at(name)) {
+      intent.is_stale = true
+    }
+  }
+}
+
+fn Draft.stale_steps(self) -> List<Text> {
+  @intents.keys().filter(address => @intents[address].is_stale)
 }
 
 fn Model.stage(self, edit draft: Draft, edit console: TestConsole, edit rng: random.Rng) {
@@ -138,7 +163,7 @@ fn Model.stage_page(self, edit draft: Draft, edit console: TestConsole, edit rng
     1 if other != page => (:replace(other), "RETIRE {home} {@homes[other]}")
     2 => (:gone, "RETIRE {home} GONE")
     3 | 4 if to != home => (:move(to, false), "MOVE {home} {to}")
-    5..=7 if to != home => (:move(to, true), "MOVE {home} {to} TAKEOVER")
+    5..=7 if to != home => (:move(to, @is_anothers(to, page)), "MOVE {home} {to} TAKEOVER")
     else => (:undecided, "RETIRE {home}")
   }
 
@@ -149,7 +174,7 @@ fn Model.stage_page(self, edit draft: Draft, edit console: TestConsole, edit rng
 // The address that a page is moving to, if that can only mean this page, or else the one it has.
 fn Model.name_for(self, draft: Draft, page: Page) -> Text {
   if draft.intents.get(@homes[page])?.fate is some(:move(to, _))
-      and not @homes.values().has(to)
+      and @living_at(to) is none
       and draft.intents.count((_, intent) => intent.fate is :move(other, _) and other == to) == 1 {
     return to
   }
@@ -362,41 +387,113 @@ fn Model.expect_same(self, edit console: TestConsole, output: Str) {
 
 // ## Playing
 
-// Returns the number of change sets that were published.
-fn play(seed: u64) -> Int {
-  var rng = random.new(seed), console = console_after(""), model = Model {}, published = 0
-  for _ in 0..4 { model.grow(edit console, edit rng) }
-
-  for _ in 0..12 {
-    model.grow(edit console, edit rng)
-    if model.homes.is_empty() { continue }
-    console.run("OPEN Round")
-    var draft = Draft {}
-    for _ in 0..=rng.below(4) { model.stage(edit draft, edit console, edit rng) }
-    fates = draft.fates()
-    review = console.send("REVIEW")
-    expect review.contains("\nOK ready") == model.may_publish(fates)
-    model.expect_questions(fates, review)
-    if not model.may_publish(fates) { continue }
-
-    output = console.send(publish_line(review))
-    expect output.contains("\nOK published ")
-    next = model.after(fates, output)
-    model.expect_foretold(next, fates, review)
-    expect lines_of(output, edit_words) == lines_of(review, edit_words)
-    model = next
-    model.expect_same(edit console, output)
-    published += 1
-  }
-
-  published
+// `seen` counts each kind of event, to show that the runs reach it.
+type Run {
+  console: TestConsole,
+  rng: random.Rng,
+  model: Model = Model {},
+  drafts: List<Draft> = [],
+  opened_count: Int = 0,
+  seen: Map<Text, Int> = Map(),
 }
 
-test "the console agrees with the model, and the runs publish often enough to show it" {
-  var published = 0
-  for seed in 0..200 { published += play(u64(seed)) }
+// Opens a change set, or goes back to one that was left open.
+fn Run.take_draft(edit self) -> Draft {
+  if @rng.below(4) < @drafts.size {
+    draft = @drafts.remove(@rng.below(@drafts.size))
+    @console.run("RESUME {draft.number}")
+    return draft
+  }
 
-  expect published > 1_000
+  @console.run("OPEN Round")
+  @opened_count += 1
+  Draft { number: @opened_count }
+}
+
+fn Run.play_round(edit self) {
+  if @rng.below(3) > 0 { @model.grow(edit @console, edit @rng) }
+  if @model.homes.is_empty() { return }
+
+  var draft = @take_draft()
+  if @rng.below(2) == 0 {
+    for address in draft.stale_steps() { draft.undo(edit @console, address) }
+  }
+
+  step_count = if draft.intents.is_empty() { 1 + @rng.below(4) } else { @rng.below(2) }
+  for _ in 0..step_count { @model.stage(edit draft, edit @console, edit @rng) }
+
+  ready_review = @review(edit draft)
+  if @rng.below(3) == 0 {
+    @drafts.push(draft)
+  } else if ready_review is some(review) {
+    @publish(draft, review)
+  } else {
+    @console.run("DISCARD")
+  }
+}
+
+// Returns the review if the change set is ready.
+fn Run.review(edit self, edit draft: Draft) -> Text? {
+  review = @console.send("REVIEW")
+  stale_steps = draft.stale_steps()
+  is_ready = stale_steps.is_empty() and @model.may_publish(draft.fates())
+  expect review.contains("\nOK ready") == is_ready
+  expect stale_steps.all(address => review.contains("\nproblem {address} "))
+  if stale_steps.is_empty() { @model.expect_questions(draft.fates(), review) }
+  for line in lines_of(review, ["problem"]) { @seen.increment("problem {line.words().list()[2]}") }
+
+  // An earlier code is good only if the review still reads the same.
+  if draft.approved_review is some(earlier) and earlier != review {
+    expect earlier.cut_last('\n').0 != review.cut_last('\n').0
+    expect @console.rejection(publish_line(earlier)) == if is_ready { "changed" } else { "blocked" }
+    @seen.increment("outdated code")
+  }
+
+  if not is_ready { return none }
+  draft.approved_review = review
+  review
+}
+
+fn Run.publish(edit self, draft: Draft, review: Str) {
+  output = @console.send(publish_line(review))
+  expect output.ends_with("\nOK published change set {draft.number}")
+  edits = lines_of(output, edit_words)
+  expect edits == lines_of(review, edit_words)
+  expect edits == lines_of(@console.send("REPORT {draft.number}"), edit_words)
+
+  next = @model.after(draft.fates(), output)
+  @model.expect_foretold(next, draft.fates(), review)
+  next.expect_same(edit @console, output)
+  for edit other in @drafts { other.outdate(@model, next) }
+  @model = next
+
+  @seen.increment("published")
+  if draft.number < @opened_count { @seen.increment("published late") }
+  for line in edits { @seen.increment(line.cut(' ').0) }
+}
+
+fn play(seed: u64) -> Map<Text, Int> {
+  var run = Run { console: console_after(""), rng: random.new(seed) }
+  for _ in 0..4 { run.model.grow(edit run.console, edit run.rng) }
+  for _ in 0..24 { run.play_round() }
+  run.seen
+}
+
+test "the console agrees with the model, and the runs reach enough to show it" {
+  set_time_limit(120s)
+  var seen = Map<Text, Int>()
+  for seed in 0..200 {
+    for event, count in play(u64(seed)) { seen.get_or_insert(event, 0) += count }
+  }
+
+  expect seen["published"] > 1_000
+  expect seen["published late"] > 50 and seen["outdated code"] > 50
+  for word in edit_words { expect seen[word] > 50 }
+  for reason in [
+    "not_live", "occupied", "contested", "takeover", "no_successor", "successor_leaves", "stale",
+  ] {
+    expect seen["problem {reason}"] > 5
+  }
 }
 
 test "the console agrees with the model from any seed" (seed: u64) { _ = play(seed) }

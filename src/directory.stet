@@ -64,8 +64,14 @@ pub fn Directory.page_at(self, address: Address) -> Address? {
   if entry is :live(_) { address } else { entry.redirect() }
 }
 
+pub spec fn Directory.redirects(self, address: Address, page: Address) -> Bool {
+  @entries.row(address) is some(:moved(to) | :replaced(to)) and to == page
+}
+
 // The addresses that redirect to a page.
 pub fn Directory.former_addresses(self, page: Address) -> List<Address> {
+  claim every address: Address { result.has(address) == @redirects(address, page) }
+
   @entries.all_with_key(it => it.redirect, page).keys()
 }
 

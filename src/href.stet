@@ -25,6 +25,8 @@ pub fn is_web_url(text: Str) -> Bool {
 
 // The address that an href on `page` leads to, or none if it leaves the site.
 pub fn target(href: Str, page: Address, hosts: [Host]) -> Address? {
+  claim result is none or result == path_of(href, page)
+
   parts = try Url.raw_parts(href)
   if parts.host is some(host) {
     name = if parts.port is some(80 | 443) { host } else { parts.host_and_port }

@@ -13,6 +13,9 @@ pub data Link { page: Address, href: Text }
 
 pub Link is Ordered
 
+// The address that a link leads to, or none if it leaves the site.
+pub fn Link.target(self, hosts: [Host]) -> Address? { href.target(@href, @page, hosts) }
+
 // A page on another site, at `url`, links to `address` here.
 pub data Referrer { address: Address, url: Text }
 
@@ -40,33 +43,146 @@ pub Links is store.Tables
 
 pub fn Links.new() -> Links { Links {} }
 
+// ## Looking up
+
+pub spec fn Links.has(self, link: Link) -> Bool {
+  @on_pages.row((link.page, link.href)) is not none
+}
+
+pub spec fn Links.has_referrer(self, referrer: Referrer) -> Bool {
+  @referrers.row((referrer.address, referrer.url)) is not none
+}
+
 pub fn Links.on_page(self, page: Address) -> List<Link> {
+  claim every link in result { @has(link) and link.page == page }
+  claim every link: Link {
+    if @has(link) and link.page == page { result.has(link) }
+  }
+
   @on_pages.all().under(page).keys().map(key => Link { page: key.0, href: key.1 })
 }
 
 // The links that name this very address.
 pub fn Links.to_address(self, address: Address, hosts: [Host]) -> List<Link> {
-  @on_pages
-    .all_with_key(it => it.path, address)
-    .keys()
-    .map(key => Link { page: key.0, href: key.1 })
-    .filter(link => href.target(link.href, link.page, hosts) is not none)
+  claim every link in result { @has(link) and link.target(hosts) == some(address) }
+  claim every link: Link {
+    if @has(link) and link.target(hosts) == some(address) { result.has(link) }
+  }
+
+  keys = @on_pages.all_with_key(it => it.path, address).keys()
+  prove every link: Link {
+    if @has(link) and href.path_of(link.href, link.page) == some(address) {
+      keys.has((link.page, link.href))
+    }
+  }
+
+  on_any_host = keys.map(key => Link { page: key.0, href: key.1 })
+  prove every link: Link {
+    if @has(link) and href.path_of(link.href, link.page) == some(address) { on_any_host.has(link) }
+  }
+
+  prove every link: Link {
+    if @has(link) and link.target(hosts) == some(address) { on_any_host.has(link) }
+  }
+
+  on_any_host.filter(link => link.target(hosts) is not none)
 }
 
 pub fn Links.referrers_of(self, address: Address) -> List<Referrer> {
+  claim every referrer in result { @has_referrer(referrer) and referrer.address == address }
+  claim every referrer: Referrer {
+    if @has_referrer(referrer) and referrer.address == address { result.has(referrer) }
+  }
+
   @referrers.all().under(address).keys().map(key => Referrer { address, url: key.1 })
+}
+
+pub spec fn Link.reaches(self, page: Address, directory: Directory, hosts: [Host]) -> Bool {
+  @target(hosts) is some(address) and (address == page or directory.redirects(address, page))
+}
+
+pub spec fn Referrer.reaches(self, page: Address, directory: Directory) -> Bool {
+  @address == page or directory.redirects(@address, page)
 }
 
 // This includes what reaches the page through a redirect.
 pub fn Links.inbound(self, page: Address, directory: Directory, hosts: [Host]) -> Inbound {
+  claim every link in result.links { @has(link) and link.reaches(page, directory, hosts) }
+  claim every link: Link {
+    if @has(link) and link.reaches(page, directory, hosts) { result.links.has(link) }
+  }
+
+  claim every referrer in result.referrers {
+    @has_referrer(referrer) and referrer.reaches(page, directory)
+  }
+
+  claim every referrer: Referrer {
+    if @has_referrer(referrer) and referrer.reaches(page, directory) {
+      result.referrers.has(referrer)
+    }
+  }
+
+  claim every address: Address {
+    result.former_addresses.has(address) == directory.redirects(address, page)
+  }
+
   former_addresses = directory.former_addresses(page)
   addresses = [page] + former_addresses
   Inbound {
-    links: addresses.flat_map(address => @to_address(address, hosts)),
-    referrers: addresses.flat_map(address => @referrers_of(address)),
+    links: @to_any(addresses, hosts),
+    referrers: @referrers_of_any(addresses),
     former_addresses,
   }
 }
+
+pub fn Links.to_any(self, addresses: [Address], hosts: [Host]) -> List<Link> {
+  claim every link in result {
+    @has(link) and link.target(hosts) is some(address) and addresses.has(address)
+  }
+
+  claim every link: Link {
+    if @has(link) and link.target(hosts) is some(address) and addresses.has(address) {
+      result.has(link)
+    }
+  }
+
+  var found = List<Link>()
+  for done, address in addresses {
+    invariant every link in found {
+      @has(link) and link.target(hosts) is some(to) and addresses.has(to)
+    }
+
+    invariant every link: Link {
+      if @has(link) and link.target(hosts) is some(to) and addresses[..done].has(to) {
+        found.has(link)
+      }
+    }
+
+    found.append(@to_address(address, hosts))
+  }
+
+  found
+}
+
+fn Links.referrers_of_any(self, addresses: [Address]) -> List<Referrer> {
+  claim every referrer in result { @has_referrer(referrer) and addresses.has(referrer.address) }
+  claim every referrer: Referrer {
+    if @has_referrer(referrer) and addresses.has(referrer.address) { result.has(referrer) }
+  }
+
+  var found = List<Referrer>()
+  for done, address in addresses {
+    invariant every referrer: Referrer {
+      if @has_referrer(referrer) and addresses[..done].has(referrer.address) { found.has(referrer) }
+    }
+
+    found.append(@referrers_of(address))
+  }
+
+  found
+}
+
+// ## Editing
 
 // Replaces a page's links.
 pub fn Links.set_links(edit self, page: Address, hrefs: [Text]) {

@@ -65,7 +65,7 @@ fn show(state: State, page: Address, hosts: [Host]) -> Text {
 
 // What happens to a visitor who follows a link.
 fn outcome(state: State, link: Link, hosts: [Host]) -> Text {
-  target = href.target(link.href, link.page, hosts) else return "outside"
+  target = link.target(hosts) else return "outside"
   match state.directory.entries.get(target) {
     some(:live(_)) => "reaches {target}"
     some(:moved(page) | :replaced(page)) => "redirects {page}"

@@ -41,7 +41,7 @@ pub fn new_page(plan: Plan, link: Link) -> Address {
 
 // The href that a link needs once it's on `page`, or none if it has to be removed.
 fn href_after(directory: Directory, plan: Plan, link: Link, page: Address, hosts: [Host]) -> Text? {
-  spec was = href.target(link.href, link.page, hosts)
+  spec was = link.target(hosts)
   spec reached = if was is some(address) { directory.leads_to(address) } else { none }
 
   // A link that reached a page points straight at that page or at its chosen successor. It's
@@ -61,7 +61,7 @@ fn href_after(directory: Directory, plan: Plan, link: Link, page: Address, hosts
 
   claim if was is none { result == some(link.href) }
 
-  target = href.target(link.href, link.page, hosts) else return link.href
+  target = link.target(hosts) else return link.href
   if directory.page_at(target) is some(old_page) {
     return href.aimed_at(link.href, page, try plan.home_of(old_page), hosts)
   }

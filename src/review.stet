@@ -83,7 +83,7 @@ fn link_lines(directory: Directory, plan: Plan, relink: Relink, hosts: [Host]) -
   if written != link.href { lines.push("rewrite {link.page} {link.href} {written}") }
 
   // The link leads to no known page now, and a page is moving to its address.
-  if href.target(link.href, link.page, hosts) is some(target)
+  if link.target(hosts) is some(target)
       and plan.arrivals.has(target)
       and not directory.entries.has(target) {
     lines.push("catch {link.page} {link.href} {target}")

@@ -55,10 +55,32 @@ pub fn ChangeSets.discard(edit self, id: ChangeId) {
 
 pub fn ChangeSets.step_count(self, id: ChangeId) -> Int { @steps.count_under(id) }
 
+pub spec fn ChangeSets.step(self, id: ChangeId, page: Address) -> Step? {
+  @steps.row((id, page))?.step
+}
+
 // The steps are in order of address.
 pub fn ChangeSets.plan(self, id: ChangeId) -> Plan {
+  claim succeeds == @open.has(id)
+  claim if succeeds {
+    every page: Address { result.steps.get(page) == @step(id, page) }
+  }
+
   @check_open(id)
-  Plan(Map.of(@steps.all().under(id).to_list(), ((key, staged)) => (key.1, staged.step)))
+  rows = @steps.all().under(id).to_list()
+  steps = Map.of(rows, ((key, staged)) => (key.1, staged.step))
+  prove every row in rows { row.0.0 == id and @step(id, row.0.1) == some(row.1.step) }
+  prove every page, step in steps { @step(id, page) == some(step) }
+  prove every row in rows { steps.has(row.0.1) }
+  prove every page: Address {
+    if @step(id, page) is not none { rows.map(row => row.0).has((id, page)) }
+  }
+
+  prove every page: Address {
+    if @step(id, page) is not none { steps.has(page) }
+  }
+
+  Plan(steps)
 }
 
 // Replaces any step that the page has already.
@@ -92,9 +114,21 @@ pub fn ChangeSets.mark_published(
   @discard(id)
 }
 
+// Whether a page has left or moved to an address that a step names, since the step was staged.
+pub spec fn ChangeSets.is_stale(self, id: ChangeId, page: Address) -> Bool {
+  staged = @steps.row((id, page)) else return false
+  any address: Address {
+    staged.step.names(page, address)
+      and @changed_hands.row(address) is some(count)
+      and count > staged.publication_count
+  }
+}
+
 // An address in a page's step that has changed hands since the step was staged. It may now name a
 // page that the editor didn't mean.
 pub fn ChangeSets.stale_address(self, id: ChangeId, page: Address) -> Address? {
+  claim (result is not none) == @is_stale(id, page)
+
   Staged { step, publication_count } = try @steps.get((id, page))
   for named in [some(page), step.destination(), step.successor()] {
     if named is some(address)

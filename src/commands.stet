@@ -42,10 +42,10 @@ pub fn run(edit state: State, edit session: Session, command: Command, now: Mome
       reply.ok("working in change set {id}")
     }
     :publish(code) => {
-      id = publishing.publish(edit state, session, code, now)
+      published = publishing.publish(edit state, session, code, now)
       reply.ok(
-        "published change set {id}",
-        state.change_sets.report(id) + reply.redirect_table(state.directory),
+        "published change set {published.id}",
+        published.effects + reply.redirect_table(state.directory),
       )
     }
     :discard => {

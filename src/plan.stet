@@ -18,6 +18,12 @@ pub fn Step.successor(self) -> Address? {
   if self is :merge(page) | :retire(:page(page)) { page } else { none }
 }
 
+// Whether an editor used this address in giving a page this step.
+pub spec fn Step.names(self, page: Address, address: Address) -> Bool {
+  address == page
+    or (self is :move(other, _) | :merge(other) | :retire(:page(other)) and other == address)
+}
+
 pub type Plan {
   pub readonly steps: Map<Address, Step>,
   pub readonly arrivals: Map<Address, Address>,  // for each destination, a page that moves to it

@@ -1,4 +1,5 @@
 import ./console { console_after, TestConsole }
+import ./change_sets { ChangeId }
 
 fn small_site() -> TestConsole {
   console_after("""

@@ -6,7 +6,7 @@ import ./budget { Budget }
 import ./change_sets { ChangeId }
 import ./directory { Conflict, Directory }
 import ./href { Host }
-import ./links { Inbound }
+import ./links { Inbound, Link, Referrer }
 import ./plan { Plan }
 import ./relinking { Relink }
 import ./reply
@@ -14,7 +14,7 @@ import ./state { State }
 
 // Each list of texts is lines for the editor.
 pub type Review {
-  id: ChangeId,
+  pub readonly id: ChangeId,
   pub readonly plan: Plan,
   pub readonly relinks: List<Relink>,
   pub readonly effects: List<Text>,    // on pages, on links and on other sites' links
@@ -24,6 +24,11 @@ pub type Review {
 }
 
 pub fn Review.new(state: State, id: ChangeId, hosts: [Host]) -> Review {
+  claim if succeeds { result.id == id and result.is_of(state) }
+  claim if succeeds {
+    result.is_ready() == is_settled(state, id, result.plan, hosts)
+  }
+
   plan = state.change_sets.plan(id)
   var budget = Budget()
   relinks = relinking.relinks(state.directory, state.links, plan, hosts, edit budget)
@@ -39,6 +44,11 @@ pub fn Review.new(state: State, id: ChangeId, hosts: [Host]) -> Review {
     relinks,
     effects,
   }
+}
+
+// The plan has exactly the steps that are staged in the change set.
+pub spec fn Review.is_of(self, state: State) -> Bool {
+  every page: Address { @plan.steps.get(page) == state.change_sets.step(@id, page) }
 }
 
 pub fn Review.is_ready(self) -> Bool {
@@ -131,16 +141,48 @@ fn redirect_lines(directory: Directory, plan: Plan, edit budget: Budget) -> List
 
 // ## What's in the way
 
+// What it means for a change set to be ready.
+pub spec fn is_settled(state: State, id: ChangeId, plan: Plan, hosts: [Host]) -> Bool {
+  not plan.steps.is_empty() and every page, step in plan.steps {
+    not has_problem(state, id, plan, page)
+      and not (step is :retire(:undecided) and has_visitors(state, plan, page, hosts))
+  }
+}
+
+pub spec fn has_problem(state: State, id: ChangeId, plan: Plan, page: Address) -> Bool {
+  step = plan.steps.get(page) else return false
+  state.directory.conflict(plan, page, step) is not none or state.change_sets.is_stale(id, page)
+}
+
+// Whether a former address, another site, or a link that outlasts the plan leads to a page.
+pub spec fn has_visitors(state: State, plan: Plan, page: Address, hosts: [Host]) -> Bool {
+  (any address: Address { state.directory.redirects(address, page) })
+    or (any referrer: Referrer {
+      state.links.has_referrer(referrer) and referrer.reaches(page, state.directory)
+    })
+    or (any link: Link {
+      state.links.has(link)
+        and link.reaches(page, state.directory, hosts)
+        and plan.steps.get(link.page) is not some(:retire(_))
+    })
+}
+
 // The problems with these pages' steps.
 pub fn problems(state: State, id: ChangeId, plan: Plan, pages: [Address]) -> List<Text> {
-  pages.filter_map(page => {
-    if state.directory.conflict(plan, page, plan.steps[page]) is some(conflict) {
-      return some("problem {page} {explain(conflict)}")
-    }
+  claim result.is_empty() == every page in pages { not has_problem(state, id, plan, page) }
 
-    stale = try state.change_sets.stale_address(id, page)
-    "problem {page} stale another change set has altered {stale}; stage this again or UNDO it"
-  })
+  pages.filter_map(page => problem(state, id, plan, page))
+}
+
+fn problem(state: State, id: ChangeId, plan: Plan, page: Address) -> Text? {
+  claim (result is not none) == has_problem(state, id, plan, page)
+
+  if state.directory.conflict(plan, page, plan.steps[page]) is some(conflict) {
+    return "problem {page} {explain(conflict)}"
+  }
+
+  stale = try state.change_sets.stale_address(id, page)
+  "problem {page} stale another change set has altered {stale}; stage this again or UNDO it"
 }
 
 fn explain(conflict: Conflict) -> Text {
@@ -156,21 +198,36 @@ fn explain(conflict: Conflict) -> Text {
 
 // Asks about each retired page that has no successor yet, if anything still leads visitors to it.
 fn questions(state: State, plan: Plan, hosts: [Host]) -> List<Text> {
+  claim result.is_empty() == every page, step in plan.steps {
+    not (step is :retire(:undecided) and has_visitors(state, plan, page, hosts))
+  }
+
   var lines = List<Text>()
   for page, step in plan.steps {
-    if step is not :retire(:undecided) { continue }
-    Inbound { links, referrers, former_addresses } =
-      state.links.inbound(page, state.directory, hosts)
-    link_count = links.count(link => not plan.retires(link.page))
-    if link_count == 0 and referrers.is_empty() and former_addresses.is_empty() { continue }
-
-    counts = [
-      link_count.with_noun("link", "links"),
-      referrers.size.with_noun("referrer", "referrers"),
-      former_addresses.size.with_noun("former address", "former addresses"),
-    ]
-    lines.push("ask {page} has {counts.join(", ")}; send RETIRE {page} with a successor or GONE")
+    if step is :retire(:undecided) and question(state, plan, page, hosts) is some(line) {
+      lines.push(line)
+    }
   }
 
   lines
+}
+
+fn question(state: State, plan: Plan, page: Address, hosts: [Host]) -> Text? {
+  claim (result is not none) == has_visitors(state, plan, page, hosts)
+
+  Inbound { links, referrers, former_addresses } = state.links.inbound(page, state.directory, hosts)
+  link_count = links.count(link => not plan.retires(link.page))
+  prove if former_addresses.size > 0 { state.directory.redirects(former_addresses[0], page) }
+  prove if referrers.size > 0 {
+    state.links.has_referrer(referrers[0]) and referrers[0].reaches(page, state.directory)
+  }
+
+  if link_count == 0 and referrers.is_empty() and former_addresses.is_empty() { return none }
+
+  counts = [
+    link_count.with_noun("link", "links"),
+    referrers.size.with_noun("referrer", "referrers"),
+    former_addresses.size.with_noun("former address", "former addresses"),
+  ]
+  "ask {page} has {counts.join(", ")}; send RETIRE {page} with a successor or GONE"
 }

@@ -4,10 +4,71 @@ import ./budget { Budget }
 import ./directory { Directory }
 import ./href { Host }
 import ./links { Link, Links }
-import ./plan { Plan }
+import ./plan { Plan, Step }
 
 // `link` is as it is before the plan is published. `href` is none if the link has to be removed.
 pub data Relink { link: Link, href: Text? }
+
+// Whether a link's page has a step, or it leads to one that has, or to where one is moving.
+pub spec fn is_affected(directory: Directory, plan: Plan, link: Link, hosts: [Host]) -> Bool {
+  any page, step in plan.steps { is_affected_by(directory, page, step, link, hosts) }
+}
+
+pub spec fn is_affected_by(
+  directory: Directory,
+  page: Address,
+  step: Step,
+  link: Link,
+  hosts: [Host],
+) -> Bool {
+  link.page == page
+    or link.reaches(page, directory, hosts)
+    or (step is :move(to, _) and link.target(hosts) == some(to))
+}
+
+// Whether this is what has to become of a link whose page stays, moves or is merged.
+pub spec fn Relink.is_right(self, directory: Directory, plan: Plan, hosts: [Host]) -> Bool {
+  opaque
+  if plan.steps.get(@link.page) is some(:retire(_)) { return false }
+  holder = plan.promised(@link.page) else return false
+  was = @link.target(hosts) else return @href == some(@link.href)
+  wanted: Address? = if directory.leads_to(was) is some(page) {
+    plan.promised(page)
+  } else if directory.entries.row(was) is some(:gone) and plan.arrivals.has(was) {
+    none
+  } else {
+    was
+  }
+
+  if @href is some(written) {
+    wanted is not none and href.target(written, holder, hosts) == wanted
+  } else {
+    wanted is none
+  }
+}
+
+// `relinks` has the right outcome for every affected link that doesn't retire with its page, and
+// has no other link.
+pub spec fn are_right(
+  relinks: [Relink],
+  directory: Directory,
+  links: Links,
+  plan: Plan,
+  hosts: [Host],
+) -> Bool {
+  (every relink in relinks {
+    links.has(relink.link)
+      and is_affected(directory, plan, relink.link, hosts)
+      and relink.is_right(directory, plan, hosts)
+  })
+    and (every link: Link {
+      if links.has(link)
+          and is_affected(directory, plan, link, hosts)
+          and plan.steps.get(link.page) is not some(:retire(_)) {
+        any relink in relinks { relink.link == link }
+      }
+    })
+}
 
 // Every link that the plan could affect, in order, apart from those that retire with their page.
 pub fn relinks(
@@ -17,21 +78,100 @@ pub fn relinks(
   hosts: [Host],
   edit budget: Budget,
 ) -> List<Relink> {
+  claim if succeeds { are_right(result, directory, links, plan, hosts) }
+  claim if succeeds {
+    every j in 0..result.size {
+      every i in 0..j { result[i].link != result[j].link }
+    }
+  }
+
   var found = Map<Link, Relink>()
   for page, step in plan.steps {
-    var addresses = [page] + directory.former_addresses(page)
-    if step is :move(to, _) { addresses.push(to) }
-    for link in links.on_page(page)
-        + addresses.flat_map(address => links.to_address(address, hosts)) {
+    invariant are_sound(found, directory, links, plan, hosts)
+    invariant every done, its_step in plan.steps {
+      every link: Link {
+        if not _rest.has(done)
+            and links.has(link)
+            and is_affected_by(directory, done, its_step, link, hosts) {
+          plan.retires(link.page) or found.has(link)
+        }
+      }
+    }
+
+    spec earlier = found
+    affected = affected_by(directory, links, page, step, hosts)
+    for at, link in affected {
+      invariant are_sound(found, directory, links, plan, hosts)
+      invariant every other, _ in earlier { found.has(other) }
+      invariant every other in affected[..at] { plan.retires(other.page) or found.has(other) }
+
       if plan.retires(link.page) or found.has(link) { continue }
       home = new_page(plan, link)
       written = href_after(directory, plan, link, home, hosts)
       budget.spend(link.page.size + link.href.size + home.size + (written?.size else 0))
+      prove Relink { link, href: written }.is_right(directory, plan, hosts)
+      prove is_affected(directory, plan, link, hosts)
       found[link] = Relink { link, href: written }
     }
   }
 
+  in_order(found)
+}
+
+spec fn are_sound(
+  found: Map<Link, Relink>,
+  directory: Directory,
+  links: Links,
+  plan: Plan,
+  hosts: [Host],
+) -> Bool {
+  every link, relink in found {
+    relink.link == link
+      and links.has(link)
+      and is_affected(directory, plan, link, hosts)
+      and relink.is_right(directory, plan, hosts)
+  }
+}
+
+fn in_order(found: Map<Link, Relink>) -> List<Relink> {
+  proved require every link, relink in found { relink.link == link }
+  claim every relink in result { found.get(relink.link) == some(relink) }
+  claim every link, _ in found {
+    any relink in result { relink.link == link }
+  }
+
+  claim every j in 0..result.size {
+    every i in 0..j { result[i].link != result[j].link }
+  }
+
   found.keys().sorted().map(link => found[link])
+}
+
+fn affected_by(
+  directory: Directory,
+  links: Links,
+  page: Address,
+  step: Step,
+  hosts: [Host],
+) -> List<Link> {
+  claim every link in result {
+    links.has(link) and is_affected_by(directory, page, step, link, hosts)
+  }
+
+  claim every link: Link {
+    if links.has(link) and is_affected_by(directory, page, step, link, hosts) { result.has(link) }
+  }
+
+  var addresses = [page] + directory.former_addresses(page)
+  if step is :move(to, _) { addresses.push(to) }
+  prove every address: Address {
+    addresses.has(address)
+      == (address == page
+        or directory.redirects(address, page)
+        or step.destination() == some(address))
+  }
+
+  links.on_page(page) + links.to_any(addresses, hosts)
 }
 
 // Where a link is afterwards.
@@ -57,6 +197,11 @@ fn href_after(directory: Directory, plan: Plan, link: Link, page: Address, hosts
   // Any other link within the site, as to a picture, still asks for the same address.
   claim if was is not none and reached is none and result is some(written) {
     href.target(written, page, hosts) == was
+  }
+
+  claim if was is some(address) and reached is none {
+    (result is none)
+      == (directory.entries.row(address) is some(:gone) and plan.arrivals.has(address))
   }
 
   claim if was is none { result == some(link.href) }

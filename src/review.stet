@@ -29,6 +29,10 @@ pub fn Review.new(state: State, id: ChangeId, hosts: [Host]) -> Review {
     result.is_ready() == is_settled(state, id, result.plan, hosts)
   }
 
+  claim if succeeds {
+    relinking.are_right(result.relinks, state.directory, state.links, result.plan, hosts)
+  }
+
   plan = state.change_sets.plan(id)
   var budget = Budget()
   relinks = relinking.relinks(state.directory, state.links, plan, hosts, edit budget)

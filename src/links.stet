@@ -186,14 +186,37 @@ fn Links.referrers_of_any(self, addresses: [Address]) -> List<Referrer> {
 
 // Replaces a page's links.
 pub fn Links.set_links(edit self, page: Address, hrefs: [Text]) {
+  claim if succeeds {
+    every link: Link {
+      @has(link) == if link.page == page { hrefs.has(link.href) } else { (old self).has(link) }
+    }
+  }
+
   if not hrefs.all(each => href.is_acceptable(each, page)) { fail Rejection.bad_link }
   @exchange(@on_page(page), hrefs.map(each => Link { page, href: each }))
 }
 
 pub fn Links.exchange(edit self, removed: [Link], added: [Link]) {
-  for link in removed { @on_pages.remove((link.page, link.href)) }
+  claim every link: Link {
+    @has(link) == (added.has(link) or ((old self).has(link) and not removed.has(link)))
+  }
 
-  for link in added { @on_pages.put((link.page, link.href), Present {}) }
+  for done, link in removed {
+    invariant every other: Link {
+      @has(other) == ((old self).has(other) and not removed[..done].has(other))
+    }
+
+    @on_pages.remove((link.page, link.href))
+  }
+
+  for done, link in added {
+    invariant every other: Link {
+      @has(other)
+        == (added[..done].has(other) or ((old self).has(other) and not removed.has(other)))
+    }
+
+    @on_pages.put((link.page, link.href), Present {})
+  }
 
   if @on_pages.size() > max_links { fail Rejection.full }
 }

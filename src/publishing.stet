@@ -1,9 +1,11 @@
 // Makes a reviewed change set live.
 import ./address { Address }
 import ./directory
-import ./links { Link }
+import ./links { Link, Links }
+import ./href { Host }
+import ./plan { Plan }
 import ./rejection { Rejection }
-import ./relinking
+import ./relinking { Relink }
 import ./review { Review }
 import ./session { Session }
 import ./state { State }
@@ -11,6 +13,8 @@ import ./state { State }
 // Publishes the session's change set. `code` comes from the editor's review, which is made again
 // here, since the site or the change set may have changed after it was read. Returns that review.
 pub fn publish(edit state: State, session: Session, code: Str, now: Moment) -> Review {
+  spec was = old state
+
   // The site changes only by the plan of a review that has no problems and no open questions.
   claim before directory.Directory.reorganize(_, plan) {
     last Review.new returned reviewed and reviewed.is_ready() and identical(plan, reviewed.plan)
@@ -18,18 +22,17 @@ pub fn publish(edit state: State, session: Session, code: Str, now: Moment) -> R
 
   // That plan is what's staged in the editor's change set, and the editor sent that review's code.
   claim if succeeds {
-    session.selected == some(result.id) and result.is_of(old state) and result.code() == code
+    session.selected == some(result.id) and result.is_of(was) and result.code() == code
   }
 
   claim if succeeds {
-    every page, _ in result.plan.steps { not (old state).change_sets.is_stale(result.id, page) }
+    every page, _ in result.plan.steps { not was.change_sets.is_stale(result.id, page) }
   }
 
   // A retired page that anything still leads to has been given a successor or GONE.
   claim if succeeds {
     every page, step in result.plan.steps {
-      if step is :retire(successor)
-          and review.has_visitors(old state, result.plan, page, session.hosts) {
+      if step is :retire(successor) and review.has_visitors(was, result.plan, page, session.hosts) {
         successor is :page(_) | :gone
       }
     }
@@ -38,11 +41,32 @@ pub fn publish(edit state: State, session: Session, code: Str, now: Moment) -> R
   // A page that visitors still come to is never marked gone unless an editor said GONE.
   claim if succeeds {
     every page: Address {
-      if (old state).directory.is_live(page)
+      if was.directory.is_live(page)
           and state.directory.entries.row(page) == some(:gone)
-          and review.has_visitors(old state, result.plan, page, session.hosts) {
-        (old state).change_sets.step(result.id, page) == some(:retire(:gone))
+          and review.has_visitors(was, result.plan, page, session.hosts) {
+        was.change_sets.step(result.id, page) == some(:retire(:gone))
       }
+    }
+  }
+
+  // The links that are saved are just those that were worked out, and those that aren't affected.
+  claim if succeeds {
+    relinking.are_right(result.relinks, was.directory, was.links, result.plan, session.hosts)
+  }
+
+  claim if succeeds {
+    every link: Link {
+      state.links.has(link)
+        == ((any relink in result.relinks { relink.becomes(result.plan, link) })
+          or (was.links.has(link)
+            and not relinking.is_affected(was.directory, result.plan, link, session.hosts)))
+    }
+  }
+
+  // No working link anywhere on the site is lost, broken or sent to the wrong page.
+  claim if succeeds and was.directory.is_one_hop() {
+    every link: Link {
+      if was.links.has(link) { still_works(link, was, state, result.plan, session.hosts) }
     }
   }
 
@@ -52,24 +76,98 @@ pub fn publish(edit state: State, session: Session, code: Str, now: Moment) -> R
   if reviewed.code() != code { fail Rejection.changed }
 
   state.directory.reorganize(reviewed.plan)
-  update_links(edit state, reviewed)
+  update_links(edit state.links, reviewed.plan, reviewed.relinks)
+  prove every link: Link {
+    if was.directory.is_one_hop()
+        and was.links.has(link)
+        and not relinking.is_affected(was.directory, reviewed.plan, link, session.hosts) {
+      still_works(link, was, state, reviewed.plan, session.hosts)
+    }
+  } by {
+    prove state.links.has(link)
+    prove not reviewed.plan.steps.has(link.page)
+    if link.target(session.hosts) is some(address)
+        and was.directory.leads_to(address) is some(page) {
+      prove not reviewed.plan.allows_takeover_of(address)
+      prove state.directory.leads_to(address) == reviewed.plan.promised(page)
+    }
+  }
+
+  prove every relink in reviewed.relinks {
+    if was.directory.is_one_hop() {
+      still_works(relink.link, was, state, reviewed.plan, session.hosts)
+    }
+  } by {
+    prove relink.is_right(was.directory, reviewed.plan, session.hosts)
+    if reviewed.plan.promised(relink.link.page) is some(page) and relink.href is some(href) {
+      prove state.links.has(Link { page, href })
+    }
+  }
+
   state.change_sets.mark_published(id, session.editor, now, reviewed.effects)
   reviewed
 }
 
-// All the old links are removed before any new one is added, since pages may have swapped places.
-fn update_links(edit state: State, reviewed: Review) {
-  for page, _ in reviewed.plan.steps {
-    if reviewed.plan.retires(page) { state.links.set_links(page, []) }
+// If a link reached a page, then its own page, or the one that it was merged into, still has a link
+// that reaches the same page or its successor. That's unless either end is gone.
+pub spec fn still_works(
+  link: Link,
+  before: State,
+  after: State,
+  plan: Plan,
+  hosts: [Host],
+) -> Bool {
+  if plan.steps.get(link.page) is some(:retire(_)) { return true }
+  address = link.target(hosts) else return true
+  page = before.directory.leads_to(address) else return true
+  home = plan.promised(page) else return true
+  any saved: Link {
+    after.links.has(saved)
+      and plan.promised(link.page) == some(saved.page)
+      and saved.target(hosts) is some(asked)
+      and after.directory.leads_to(asked) == some(home)
   }
+}
 
-  var removed = List<Link>(), added = List<Link>()
-  for relink in reviewed.relinks {
-    removed.push(relink.link)
-    if relink.href is some(href) {
-      added.push(Link { page: relinking.new_page(reviewed.plan, relink.link), href })
+// All the old links are removed before any new one is added, since pages may have swapped places.
+fn update_links(edit links: Links, plan: Plan, relinks: [Relink]) {
+  claim if succeeds {
+    every link: Link {
+      links.has(link)
+        == ((any relink in relinks { relink.becomes(plan, link) })
+          or ((old links).has(link)
+            and not plan.retires(link.page)
+            and every relink in relinks { relink.link != link }))
     }
   }
 
-  state.links.exchange(removed, added)
+  for page, _ in plan.steps {
+    invariant every link: Link {
+      links.has(link)
+        == ((old links).has(link) and (_rest.has(link.page) or not plan.retires(link.page)))
+    }
+
+    if plan.retires(page) { links.set_links(page, []) }
+  }
+
+  links.exchange(relinks.map(relink => relink.link), new_links(plan, relinks))
+}
+
+fn new_links(plan: Plan, relinks: [Relink]) -> List<Link> {
+  claim every link: Link {
+    result.has(link) == any relink in relinks { relink.becomes(plan, link) }
+  }
+
+  var added = List<Link>()
+  for done, relink in relinks {
+    invariant every link: Link {
+      added.has(link) == any earlier in relinks[..done] { earlier.becomes(plan, link) }
+    }
+
+    if relink.href is some(href) {
+      added.push(Link { page: relinking.new_page(plan, relink.link), href })
+    }
+  }
+
+  added
 }

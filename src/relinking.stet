@@ -174,6 +174,10 @@ fn affected_by(
   links.on_page(page) + links.to_any(addresses, hosts)
 }
 
+pub spec fn Relink.becomes(self, plan: Plan, saved: Link) -> Bool {
+  plan.promised(@link.page) == some(saved.page) and @href == some(saved.href)
+}
+
 // Where a link is afterwards.
 pub fn new_page(plan: Plan, link: Link) -> Address {
   plan.home_of(link.page) else panic("a retired page's links aren't kept")

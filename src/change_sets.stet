@@ -100,18 +100,38 @@ pub fn ChangeSets.mark_published(
   now: Moment,
   report: [Text],
 ) {
+  claim if succeeds { @keeps_report(id, report) }
+
   change_set = @open.get(id) else fail Rejection.not_open
   @published.insert(id, Publication { title: change_set.title, published_by: editor, at: now })
-  for number, part in report.chunks(lines_per_report_part).list() {
-    @reports.insert((id, number), ReportPart { lines: copy part })
-  }
-
+  @save_report(id, report)
   for page, step in @plan(id).steps {
     @changed_hands.put(page, @published.size())
     if step is :move(to, _) { @changed_hands.put(to, @published.size()) }
   }
 
   @discard(id)
+}
+
+pub spec fn ChangeSets.keeps_report(self, id: ChangeId, report: [Text]) -> Bool {
+  every number: Size {
+    start = number * lines_per_report_part
+    if start < report.size {
+      @reports.row((id, number)) is some(part)
+        and part.lines == report[start..min(start + lines_per_report_part, report.size)]
+    }
+  }
+}
+
+fn ChangeSets.save_report(edit self, id: ChangeId, report: [Text]) {
+  claim @keeps_report(id, report)
+
+  for number in 0..report.size.ceil_div(lines_per_report_part) {
+    invariant @keeps_report(id, report[..min(number * lines_per_report_part, report.size)])
+
+    part = report[number * lines_per_report_part..].first_items(lines_per_report_part)
+    @reports.insert((id, number), ReportPart { lines: copy part })
+  }
 }
 
 // Whether a page has left or moved to an address that a step names, since the step was staged.

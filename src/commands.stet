@@ -12,6 +12,15 @@ import ./state { State }
 
 // Returns the reply.
 pub fn run(edit state: State, edit session: Session, command: Command, now: Moment) -> Text {
+  // PUBLISH passes on the editor's code, and prints what was published and then the redirect table.
+  claim before publishing.publish(_, _, code, _) { command is :publish(sent) and sent == code }
+  claim if succeeds and command is :publish(_) {
+    last publishing.publish returned published
+      and result
+        == reply.listing(published.effects + reply.redirect_table(state.directory))
+          + "OK published change set {published.id}\n"
+  }
+
   match command {
     :put(page, title) => {
       state.directory.put_page(page, title)

@@ -63,6 +63,10 @@ pub fn publish(edit state: State, session: Session, code: Str, now: Moment) -> R
     }
   }
 
+  // The report that's kept lists exactly those edits.
+  claim if succeeds { review.lists_link_edits(result.effects, result.relinks) }
+  claim if succeeds { state.change_sets.keeps_report(result.id, result.effects) }
+
   // No working link anywhere on the site is lost, broken or sent to the wrong page.
   claim if succeeds and was.directory.is_one_hop() {
     every link: Link {

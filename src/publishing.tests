@@ -101,3 +101,13 @@ test "a step for a page that another change set has moved has to be undone" {
   console.run("UNDO /a\nMERGE /b /y")
   expect console.approve().starts_with("PUBLISH ")
 }
+
+test "a report that's saved in parts is printed again whole and in order" {
+  var console = console_after("PUT /a A\nPUT /b B")
+  link_count = each(98, 99, 100, 1_150)
+  console.run("LINKS /b {List.filled_by(link_count, i => "a#{i}").join(" ")}")
+  edits = console.publish("MOVE /a /c").cut_text("\nredirect ").0
+  _ = console.publish("MOVE /b /d")
+  expect edits.lines().size == 1 + link_count
+  expect console.send("REPORT 1") == "{edits}\nOK change set 1"
+}

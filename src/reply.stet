@@ -5,7 +5,11 @@ import ./directory { Directory, Entry }
 import ./plan { Step }
 import ./rejection { Rejection }
 
+pub spec fn listing(lines: [Text]) -> [u8] { lines.flat_map(line => "{line}\n".bytes) }
+
 pub fn ok(summary: Str, lines: [Text] = []) -> Text {
+  claim result == listing(lines) + "OK {summary}\n"
+
   var reply = ""
   for line in lines { reply.add("{line}\n") }
 
@@ -24,6 +28,21 @@ pub fn entry_line(address: Address, entry: Entry) -> Text {
 }
 
 pub fn redirect_table(directory: Directory) -> List<Text> {
+  // The table has a line for each former address, and no other lines.
+  claim every address: Address {
+    if directory.entries.row(address) is some(entry) and entry is not :live(_) {
+      result.has(entry_line(address, entry))
+    }
+  }
+
+  claim every line in result {
+    any address: Address {
+      directory.entries.row(address) is some(entry)
+        and entry is not :live(_)
+        and line == entry_line(address, entry)
+    }
+  }
+
   var lines = List<Text>()
   for row in directory.entries.all() {
     entry = row.value()

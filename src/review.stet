@@ -33,11 +33,13 @@ pub fn Review.new(state: State, id: ChangeId, hosts: [Host]) -> Review {
     relinking.are_right(result.relinks, state.directory, state.links, result.plan, hosts)
   }
 
+  claim if succeeds { lists_link_edits(result.effects, result.relinks) }
+
   plan = state.change_sets.plan(id)
   var budget = Budget()
   relinks = relinking.relinks(state.directory, state.links, plan, hosts, edit budget)
   effects = page_lines(state.directory, plan)
-    + relinks.flat_map(relink => link_lines(state.directory, plan, relink, hosts))
+    + link_lines(state.directory, plan, relinks, hosts)
     + referrer_lines(state, plan, edit budget)
   Review {
     id,
@@ -66,6 +68,11 @@ pub fn Review.code(self) -> Text {
 }
 
 pub fn Review.to_reply(self) -> Text {
+  // Whoever is given a code has been shown all the effects.
+  claim if @is_ready() {
+    result == reply.listing(@effects + @redirects) + "OK ready; send PUBLISH {@code()}\n"
+  }
+
   if @plan.steps.is_empty() { return reply.ok("nothing is staged") }
   if @is_ready() { return reply.ok("ready; send PUBLISH {@code()}", @lines()) }
 
@@ -78,7 +85,33 @@ fn Review.lines(self) -> List<Text> { @effects + @redirects + @problems + @quest
 
 // ## What would happen
 
+// Every link that changes has its line, and no line tells of an edit that wasn't worked out.
+pub spec fn lists_link_edits(lines: [Text], relinks: [Relink]) -> Bool {
+  (every relink in relinks {
+    relink.href == some(relink.link.href) or any line in lines { tells_of(line, relink) }
+  })
+    and (every line in lines {
+      if is_link_edit(line) {
+        any relink in relinks { tells_of(line, relink) }
+      }
+    })
+}
+
+pub spec fn is_link_edit(line: Str) -> Bool {
+  opaque
+  line.starts_with("rewrite ") or line.starts_with("unlink ")
+}
+
+pub spec fn tells_of(line: Str, relink: Relink) -> Bool {
+  opaque
+  link = relink.link
+  written = relink.href else return line == "unlink {link.page} {link.href}"
+  written != link.href and line == "rewrite {link.page} {link.href} {written}"
+}
+
 fn page_lines(directory: Directory, plan: Plan) -> List<Text> {
+  claim every line in result { not is_link_edit(line) }
+
   var lines = List<Text>()
   for page, step in plan.steps {
     lines.push(reply.step_line(page, step))
@@ -90,7 +123,25 @@ fn page_lines(directory: Directory, plan: Plan) -> List<Text> {
   lines
 }
 
-fn link_lines(directory: Directory, plan: Plan, relink: Relink, hosts: [Host]) -> List<Text> {
+fn link_lines(directory: Directory, plan: Plan, relinks: [Relink], hosts: [Host]) -> List<Text> {
+  claim lists_link_edits(result, relinks)
+
+  var lines = List<Text>()
+  for done, relink in relinks {
+    invariant lists_link_edits(lines, relinks[..done])
+
+    lines.append(lines_for_link(directory, plan, relink, hosts))
+  }
+
+  lines
+}
+
+fn lines_for_link(directory: Directory, plan: Plan, relink: Relink, hosts: [Host]) -> List<Text> {
+  claim relink.href == some(relink.link.href) or any line in result { tells_of(line, relink) }
+  claim every line in result {
+    if is_link_edit(line) { tells_of(line, relink) }
+  }
+
   link = relink.link
   written = relink.href else return ["unlink {link.page} {link.href}"]
   var lines = List<Text>()
@@ -108,24 +159,39 @@ fn link_lines(directory: Directory, plan: Plan, relink: Relink, hosts: [Host]) -
 
 // The console can't rewrite other sites' links, so it lists those that would lose their page.
 fn referrer_lines(state: State, plan: Plan, edit budget: Budget) -> List<Text> {
-  var lost = Set<Address>()
-  for page, step in plan.steps {
-    if plan.home_of(page) is none { lost.extend([page] + state.directory.former_addresses(page)) }
-    if step is :move(to, _) and state.directory.is_anothers(to, page) {
-      holder = state.directory.page_at(to)
-      if holder is some(other) and plan.home_of(other) != some(to) { lost.add(to) }
-    }
+  claim if succeeds {
+    every line in result { not is_link_edit(line) }
   }
 
   var lines = List<Text>()
-  for address in lost.keys().sorted() {
+  for address in lost_addresses(state.directory, plan) {
+    invariant every line in lines { not is_link_edit(line) }
+
     for referrer in state.links.referrers_of(address) {
+      invariant every line in lines { not is_link_edit(line) }
+
       budget.spend(referrer.url.size + address.size)
-      lines.push("break {referrer.url} {address}")
+      line = "break {referrer.url} {address}"
+      prove not is_link_edit(line)
+      lines.push(line)
     }
   }
 
   lines
+}
+
+// The addresses that will no longer lead to their page or its successor, in order.
+fn lost_addresses(directory: Directory, plan: Plan) -> List<Address> {
+  var lost = Set<Address>()
+  for page, step in plan.steps {
+    if plan.home_of(page) is none { lost.extend([page] + directory.former_addresses(page)) }
+    if step is :move(to, _) and directory.is_anothers(to, page) {
+      holder = directory.page_at(to)
+      if holder is some(other) and plan.home_of(other) != some(to) { lost.add(to) }
+    }
+  }
+
+  lost.keys().sorted()
 }
 
 fn redirect_lines(directory: Directory, plan: Plan, edit budget: Budget) -> List<Text> {

@@ -204,6 +204,17 @@ pub fn Directory.reorganize(edit self, plan: Plan) {
     }
   }
 
+  // A review foretells the new redirects by `Entry.after`.
+  claim if succeeds {
+    every address: Address {
+      if @entries.row(address) is some(entry) and entry is not :live(_) {
+        not plan.arrivals.has(address)
+          and (old @entries).row(address) is some(earlier)
+          and entry == earlier.after(plan, address)
+      }
+    }
+  }
+
   if plan.steps.any((page, step) => @conflict(plan, page, step) is not none) {
     fail Rejection.blocked
   }

@@ -6,6 +6,7 @@ import ./href { Host }
 import ./plan { Plan }
 import ./rejection { Rejection }
 import ./relinking { Relink }
+import ./reply
 import ./review { Review }
 import ./session { Session }
 import ./state { State }
@@ -45,6 +46,38 @@ pub fn publish(edit state: State, session: Session, code: Str, now: Moment) -> R
           and state.directory.entries.row(page) == some(:gone)
           and review.has_visitors(was, result.plan, page, session.hosts) {
         was.change_sets.step(result.id, page) == some(:retire(:gone))
+      }
+    }
+  }
+
+  // An address goes on leading to its page or that page's successor, unless the change set agrees
+  // to its takeover and the review showed that.
+  claim if succeeds {
+    every address: Address {
+      if was.directory.entries.row(address) is some(entry)
+          and state.directory.leads_to(address)
+            != (if was.directory.leads_to(address) is some(page) {
+              result.plan.promised(page)
+            } else {
+              none
+            }) {
+        result.plan.allows_takeover_of(address)
+          and result.effects.has(reply.takeover_line(address, entry))
+      }
+    }
+  }
+
+  // The review showed each step, and each line of the redirect table that's new or changed.
+  claim if succeeds {
+    review.lists_steps(result.effects, was.directory, result.plan)
+  }
+
+  claim if succeeds {
+    every address: Address {
+      if state.directory.entries.row(address) is some(entry)
+          and entry is not :live(_)
+          and was.directory.entries.row(address) != some(entry) {
+        result.redirects.has(reply.entry_line(address, entry))
       }
     }
   }

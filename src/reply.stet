@@ -27,6 +27,10 @@ pub fn entry_line(address: Address, entry: Entry) -> Text {
   }
 }
 
+pub fn takeover_line(address: Address, entry: Entry) -> Text {
+  "takeover {address} was {entry_line(address, entry)}"
+}
+
 pub fn redirect_table(directory: Directory) -> List<Text> {
   // The table has a line for each former address, and no other lines.
   claim every address: Address {

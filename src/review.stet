@@ -34,6 +34,10 @@ pub fn Review.new(state: State, id: ChangeId, hosts: [Host]) -> Review {
   }
 
   claim if succeeds { lists_link_edits(result.effects, result.relinks) }
+  claim if succeeds { lists_steps(result.effects, state.directory, result.plan) }
+  claim if succeeds {
+    lists_redirects(result.redirects, state.directory, result.plan)
+  }
 
   plan = state.change_sets.plan(id)
   var budget = Budget()
@@ -109,14 +113,25 @@ pub spec fn tells_of(line: Str, relink: Relink) -> Bool {
   written != link.href and line == "rewrite {link.page} {link.href} {written}"
 }
 
+// Each step has its line, and so has each takeover, with what's at that address now.
+pub spec fn lists_steps(lines: [Text], directory: Directory, plan: Plan) -> Bool {
+  every page, step in plan.steps {
+    lines.has(reply.step_line(page, step))
+      and if step is :move(to, true) and directory.entries.row(to) is some(entry) {
+        lines.has(reply.takeover_line(to, entry))
+      }
+  }
+}
+
 fn page_lines(directory: Directory, plan: Plan) -> List<Text> {
+  claim lists_steps(result, directory, plan)
   claim every line in result { not is_link_edit(line) }
 
   var lines = List<Text>()
   for page, step in plan.steps {
     lines.push(reply.step_line(page, step))
     if step is :move(to, true) and directory.entries.get(to) is some(entry) {
-      lines.push("takeover {to} was {reply.entry_line(to, entry)}")
+      lines.push(reply.takeover_line(to, entry))
     }
   }
 
@@ -194,10 +209,43 @@ fn lost_addresses(directory: Directory, plan: Plan) -> List<Address> {
   lost.keys().sorted()
 }
 
+// Each address whose entry would change has its new line, unless a page is moving there.
+pub spec fn lists_redirects(lines: [Text], directory: Directory, plan: Plan) -> Bool {
+  every address: Address {
+    if directory.leads_to(address) is some(page) and plan.steps.has(page) {
+      foretells(lines, directory, plan, address)
+    }
+  }
+}
+
+pub spec fn foretells(lines: [Text], directory: Directory, plan: Plan, address: Address) -> Bool {
+  entry = directory.entries.row(address) else return true
+  plan.arrivals.has(address) or lines.has(reply.entry_line(address, entry.after(plan, address)))
+}
+
 fn redirect_lines(directory: Directory, plan: Plan, edit budget: Budget) -> List<Text> {
+  claim if succeeds { lists_redirects(result, directory, plan) }
+
   var lines = List<Text>()
   for page, _ in plan.steps {
-    for address in [page] + directory.former_addresses(page) {
+    invariant every address: Address {
+      if directory.leads_to(address) is some(done)
+          and plan.steps.has(done)
+          and not _rest.has(done) {
+        foretells(lines, directory, plan, address)
+      }
+    }
+
+    spec earlier = lines
+    addresses = [page] + directory.former_addresses(page)
+    prove every address: Address {
+      if directory.leads_to(address) == some(page) { addresses.has(address) }
+    }
+
+    for at, address in addresses {
+      invariant every line in earlier { lines.has(line) }
+      invariant every done in addresses[..at] { foretells(lines, directory, plan, done) }
+
       if plan.arrivals.has(address) { continue }
       entry = directory.entries.get(address) else panic("no address is ever forgotten")
       line = reply.entry_line(address, entry.after(plan, address))

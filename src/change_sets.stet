@@ -48,15 +48,29 @@ pub fn ChangeSets.check_open(self, id: ChangeId) {
 }
 
 pub fn ChangeSets.discard(edit self, id: ChangeId) {
+  claim @has_no_new_steps(old self)
+
   @check_open(id)
   @open.remove(id)
-  for key in @steps.all().under(id).keys() { @steps.remove(key) }
+  for key in @steps.all().under(id).keys() {
+    invariant @has_no_new_steps(old self)
+
+    @steps.remove(key)
+  }
 }
 
 pub fn ChangeSets.step_count(self, id: ChangeId) -> Int { @steps.count_under(id) }
 
 pub spec fn ChangeSets.step(self, id: ChangeId, page: Address) -> Step? {
   @steps.row((id, page))?.step
+}
+
+pub spec fn ChangeSets.has_no_new_steps(self, earlier: ChangeSets) -> Bool {
+  every id: ChangeId {
+    every page: Address {
+      @step(id, page) is none or @step(id, page) == earlier.step(id, page)
+    }
+  }
 }
 
 // The steps are in order of address.
@@ -85,6 +99,19 @@ pub fn ChangeSets.plan(self, id: ChangeId) -> Plan {
 
 // Replaces any step that the page has already.
 pub fn ChangeSets.stage(edit self, id: ChangeId, page: Address, step: Step) {
+  claim if succeeds {
+    every any_id: ChangeId {
+      every any_page: Address {
+        @step(any_id, any_page)
+          == if any_id == id and any_page == page {
+            some(step)
+          } else {
+            (old self).step(any_id, any_page)
+          }
+      }
+    }
+  }
+
   @check_open(id)
   @steps.put((id, page), Staged { step, publication_count: @published.size() })
   if @step_count(id) > max_steps { fail Rejection.full }
@@ -101,6 +128,7 @@ pub fn ChangeSets.mark_published(
   report: [Text],
 ) {
   claim if succeeds { @keeps_report(id, report) }
+  claim @has_no_new_steps(old self)
 
   change_set = @open.get(id) else fail Rejection.not_open
   @published.insert(id, Publication { title: change_set.title, published_by: editor, at: now })

@@ -21,6 +21,16 @@ pub fn run(edit state: State, edit session: Session, command: Command, now: Mome
           + "OK published change set {published.id}\n"
   }
 
+  // No command stages a step that its editor didn't ask for, such as a takeover or GONE.
+  claim if succeeds {
+    if command is :stage(instruction) {
+      old session.selected is some(id)
+        and staging.stages_only(old state.change_sets, state.change_sets, id, instruction)
+    } else {
+      state.change_sets.has_no_new_steps(old state.change_sets)
+    }
+  }
+
   match command {
     :put(page, title) => {
       state.directory.put_page(page, title)

@@ -77,6 +77,8 @@ pub fn Directory.former_addresses(self, page: Address) -> List<Address> {
 
 // The live pages in a folder and in all the folders below it, in order of address.
 pub fn Directory.pages_under(self, folder: Address) -> List<(Address, Title)> {
+  claim every (page, _) in result { page.starts_with(folder) }
+
   var pages = List<(Address, Title)>()
   for row in @entries.all().with_prefix(folder) {
     if row.value() is :live(title) { pages.push((row.key(), title)) }

@@ -67,10 +67,36 @@ pub fn parse_login(line: [u8]) -> Text? {
 }
 
 pub fn parse(line: [u8]) -> Request {
+  claim if succeeds {
+    line.utf8() is some(text) and has_consent(result, text.words().list())
+  }
+
   text = line.utf8() else fail Rejection.bad_text
   if text.chars.any(c => c != '\t' and c.is_unsafe_to_print()) { fail Rejection.bad_text }
 
-  words = text.words().list()
+  parse_words(text.words().list())
+}
+
+// A request agrees to a takeover, says that pages are gone or publishes only if its words say so.
+pub spec fn has_consent(request: Request, words: [Str]) -> Bool {
+  match request {
+    :command(:stage(:move(page, to, true))) => words is [verb, from, destination, word]
+      and verb.lower_ascii() == "move"
+      and address.parse(from) == some(page)
+      and address.parse(destination) == some(to)
+      and word.equals_no_case_ascii("takeover")
+    :command(:stage(:retire(_, :gone))) => words is [verb, _, word]
+      and verb.lower_ascii() == "retire"
+      and word.equals_no_case_ascii("gone")
+    :command(:publish(code)) =>
+      words is [verb, word] and verb.lower_ascii() == "publish" and word == code
+    else => true
+  }
+}
+
+fn parse_words(words: [Str]) -> Request {
+  claim if succeeds { has_consent(result, words) }
+
   first = words.first() else fail Rejection.unknown_command
   verb = Verb.from_name(first.lower_ascii()) else fail Rejection.unknown_command
   match (verb, words[1..]) {

@@ -107,6 +107,8 @@ pub fn publish(edit state: State, session: Session, code: Str, now: Moment) -> R
     }
   }
 
+  claim state.change_sets.has_no_new_steps(was.change_sets)
+
   id = session.change_id()
   reviewed = Review(state, id, session.hosts)
   if not reviewed.is_ready() { fail Rejection.blocked }

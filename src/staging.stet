@@ -1,7 +1,7 @@
 // Turns an editor's request into steps in a change set. A step is staged even if it has a conflict,
 // since a later one may clear that, as when two pages swap addresses.
 import ./address { Address }
-import ./change_sets { ChangeId }
+import ./change_sets { ChangeId, ChangeSets }
 import ./plan { Plan, Step, Successor }
 import ./rejection { Rejection }
 import ./state { State }
@@ -14,11 +14,42 @@ pub type Instruction =
   | merge(page: Address, into: Address)
   | retire(pages: Pages, successor: Successor)
 
+// Whether an editor who gave this instruction asked for this kind of step for this page. A takeover
+// has to be asked for with that very page and address.
+pub spec fn Instruction.asks_for(self, page: Address, step: Step) -> Bool {
+  match (self, step) {
+    (:move(named, named_to, said_takeover), :move(to, may_take_over)) =>
+      named == page and named_to == to and (said_takeover or not may_take_over)
+    (:move_folder(folder, _), :move(_, false)) => page.starts_with(folder)
+    (:merge(named, _), :merge(_)) => named == page
+    (:retire(pages, :gone), :retire(:gone))
+      | (:retire(pages, :page(_)), :retire(:page(_)))
+      | (:retire(pages, :undecided), :retire(:undecided)) => match pages {
+        :one(named) => named == page
+        :under(folder) => page.starts_with(folder)
+      }
+    else => false
+  }
+}
+
+// Whether the instruction names this successor, by its address or the one that its step moves it
+// to.
+pub spec fn Instruction.chooses(self, successor: Address, its_step: Step?) -> Bool {
+  self is :merge(_, name) | :retire(_, :page(name))
+    and (name == successor or (its_step is some(:move(to, _)) and name == to))
+}
+
 // Returns the steps that were staged.
 pub fn stage(edit state: State, id: ChangeId, instruction: Instruction) -> List<(Address, Step)> {
+  claim if succeeds {
+    stages_only(old state.change_sets, state.change_sets, id, instruction)
+  }
+
   steps = steps_for(state, state.change_sets.plan(id), instruction)
   if steps.is_empty() { fail Rejection.no_match }
   for (page, step) in steps {
+    invariant stages_only(old state.change_sets, state.change_sets, id, instruction)
+
     if not state.directory.is_live(page) { fail Rejection.no_page }
     if step.destination() == some(page) or step.successor() == some(page) { fail Rejection.same }
     state.change_sets.stage(id, page, step)
@@ -27,21 +58,59 @@ pub fn stage(edit state: State, id: ChangeId, instruction: Instruction) -> List<
   steps
 }
 
+// Each step that's new or different is in this change set, and the instruction asked for it.
+pub spec fn stages_only(
+  before: ChangeSets,
+  after: ChangeSets,
+  id: ChangeId,
+  instruction: Instruction,
+) -> Bool {
+  every any_id: ChangeId {
+    every page: Address {
+      if after.step(any_id, page) is some(step) and before.step(any_id, page) != some(step) {
+        any_id == id
+          and instruction.asks_for(page, step)
+          and if step.successor() is some(successor) {
+            instruction.chooses(successor, before.step(id, successor))
+          }
+      }
+    }
+  }
+}
+
 // Returns the number of steps that were removed.
 pub fn undo(edit state: State, id: ChangeId, pages: Pages) -> Size {
+  claim state.change_sets.has_no_new_steps(old state.change_sets)
+
   matching = state.change_sets.plan(id).steps.keys().filter(page => match pages {
     :one(named) => page == named
     :under(folder) => page.starts_with(folder)
   })
 
   if matching.is_empty() { fail Rejection.no_match }
-  for page in matching { state.change_sets.unstage(id, page) }
+  for page in matching {
+    invariant state.change_sets.has_no_new_steps(old state.change_sets)
+
+    state.change_sets.unstage(id, page)
+  }
 
   matching.size
 }
 
 // A wildcard never overrides what an editor has already decided for a page.
 fn steps_for(state: State, plan: Plan, instruction: Instruction) -> List<(Address, Step)> {
+  claim if succeeds {
+    every (page, step) in result { instruction.asks_for(page, step) }
+  }
+
+  claim if succeeds {
+    every (_, step) in result {
+      if step.successor() is some(successor) {
+        instruction.chooses(successor, plan.steps.get(successor))
+      }
+    }
+  }
+
   match instruction {
     :move(page, to, may_take_over) => {
       // Agreeing to a takeover doesn't cover a page that only gets the address later.

@@ -22,7 +22,15 @@ data Options is cli.Cli {
 // A publication writes its links and redirects, its report and its steps.
 const store_options = saved_state.Options { max_change_bytes: 4 * budget.max_bytes }
 
+// The site is read and changed only in a signed-in editor's session, and only by their commands.
+claim never uses saved_state.Database.change except [talk.save]
+claim never uses talk.answer except [talk.run_session]
+claim never uses talk.save except [talk.run_session]
+claim never uses talk.run_session except [talk.handle_connection]
+
 fn run_listener(address: net.Address, editors: config.Tokens, hosts: [Host]) {
+  claim never uses saved_state.Store except [talk.answer, talk.save]
+
   has_listened = listener.serve(
     address.host,
     address.port,

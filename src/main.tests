@@ -81,12 +81,26 @@ test "without a token, the connection is closed and no command runs" {
   })
 }
 
-test "a stranger gets a minute to sign in, and an editor may be silent for longer" {
+test "a stranger is told nothing of the site, the editors or their tokens" {
+  with_server(() => {
+    run_script("ann", each("", "PUT /secret Secret\nOPEN Closure\nRETIRE /secret"))
+    guess = each("ann", "ann-0123456789abcde", "ann-0123456789abcdef0", "eve-0123456789abcdef")
+    expect send("stranger", "LOGIN {guess}\nTREE\nCHANGES") == """
+      OK Website Reorganizing Console; send LOGIN and your token
+      ERR denied that isn't an editor's token
+      """
+  })
+}
+
+test "a stranger gets a minute to sign in, and an editor may be silent for half an hour" {
   with_server(() => {
     expect write_bytes("stranger", "", 1s).bytes().starts_with("OK Website Reorganizing Console")
     wait(2m)
     expect write_bytes("stranger", "", 1s).is_closed()
+    wait(27m)
     expect send("ann", "TREE") == "OK 0 pages"
+    wait(31m)
+    expect write_bytes("ann", "", 1s).is_closed()
   })
 }
 

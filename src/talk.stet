@@ -7,6 +7,7 @@ import server/auth_throttle
 import server/config
 import server/listener
 import server/rules
+import server/saved_state
 import ./commands
 import ./href { Host }
 import ./protocol { Command, Query }
@@ -35,6 +36,15 @@ pub fn handle_connection(
   // Nobody gets to a command without an editor's token.
   claim before run_session(_, _) { auth_throttle.verify_token_text returned :valid(_) }
 
+  // The token that's checked is the one that this connection sent, and the session is its owner's.
+  claim before run_session(_, session) {
+    last protocol.parse_login returned some(sent)
+      and last auth_throttle.verify_token_text(_, checked, known) returned :valid(owner)
+      and checked == sent
+      and identical(known, editors)
+      and session.editor == owner
+  }
+
   connection.send(reply.ok("Website Reorganizing Console; send LOGIN and your token"))
   connection.mark_idle()
   connection.idle_timeout = login_timeout
@@ -56,6 +66,14 @@ pub fn handle_connection(
 }
 
 fn run_session(edit connection: listener.Connection, edit session: Session) {
+  // Each command that's run is the line that the editor has just sent.
+  claim before save(_, command) {
+    last listener.Connection.read_line returned sent
+      and last protocol.parse(parsed) returned :command(meant)
+      and parsed == sent
+      and meant == command
+  }
+
   loop {
     connection.mark_idle()  // A shutdown doesn't wait for a connection that is between requests.
     line = connection.read_line(max_line_size) catch :too_long {
@@ -88,7 +106,12 @@ fn answer(session: Session, query: Query) -> Text {
 
 // Runs a command on a draft of the State, and returns its reply once the edits are on disk.
 fn save(edit session: Session, command: Command) -> Text {
+  claim before commands.run(_, _, given, _) { given == command }
+
   (response, updated) = database.change(rules.no_caller(), (state, tx) => {
+    // A command that's rejected partway through saves nothing.
+    claim after commands.run(_, _, _, _) failed _ { saved_state.Tx.rollback called }
+
     var draft = copy session
     accepted = commands.run(edit state, edit draft, command, tx.now) catch reason {
       tx.rollback()

@@ -78,10 +78,27 @@ test "the URL library agrees on where every rewritten link leads" {
   }
 }
 
-test "any link within the site can be aimed at any address" (pieces: List<u8>, to: List<u8>) {
-  choices = ["/", "..", "a", ":", "?", "#", "%", "@", "*", "é", "http://", "www.example.edu"]
-  href = pieces.map(piece => choices[piece % choices.size]).join("")
-  path = "/" + to.map(piece => choices[piece % choices.size]).join("")
-  wanted = address.of_path(path) else return
-  if target(href, "/a/b", hosts) is not none { _ = aimed_at(href, "/c/d/e", wanted, hosts) }
+fn awkward_text(pieces: [u8]) -> Text {
+  choices = [
+    "/", "..", "a", ":", "?", "#", "%", "@", "*", "é", "http://", "www.example.edu", ".", "%2e",
+    "%2F", ";", "//www.example.edu", ":443",
+  ]
+  pieces.map(piece => choices[piece % choices.size]).join("")
+}
+
+test "any link within the site can be aimed at any address, from any page" (
+  pieces: List<u8>,
+  from: List<u8>,
+  to: List<u8>,
+) {
+  href = awkward_text(pieces)
+  page = address.of_path(each("/c/d/e", "/" + awkward_text(from))) else return
+  wanted = address.of_path("/" + awkward_text(to)) else return
+  if target(href, "/a/b", hosts) is none { return }
+
+  rewritten = aimed_at(href, page, wanted, hosts)
+  expect Url.raw_parts(href) is some(was)
+    and Url.raw_parts(rewritten) is some(now)
+    and (was.scheme, was.host_and_port, was.query, was.fragment)
+      == (now.scheme, now.host_and_port, now.query, now.fragment)
 }

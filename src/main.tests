@@ -193,3 +193,21 @@ test "whatever fails, a publication is saved whole or not at all, and a confirme
     }
   })
 }
+
+// The tests' console has no store behind it, so only this meets the limit on the size of a key.
+test "the longest link can be rewritten between the longest addresses, and saved" {
+  with_server(() => {
+    (deep, long, query) = ("/d".repeat(500), "/" + "x".repeat(999), "?" + "q".repeat(1_998))
+    run_script(
+      "ann",
+      "PUT /a A\nPUT /b B\nLINKS /a b{query}\nOPEN Far\nMOVE /a {deep}\nMOVE /b {long}",
+    )
+    run_script("ann", publish_line(send("ann", "REVIEW")))
+    power_loss()
+    start([])
+
+    sign_in("bob")
+    expect send("bob", "SHOW {deep}")
+      .contains("\nlink {"../".repeat(499)}{long[1..]}{query} reaches {long}\n")
+  })
+}

@@ -111,3 +111,17 @@ test "a report that's saved in parts is printed again whole and in order" {
   expect edits.lines().size == 1 + link_count
   expect console.send("REPORT 1") == "{edits}\nOK change set 1"
 }
+
+test "a code doesn't cover a takeover whose loser has changed, or another site's new link" {
+  var console =
+    console_after("PUT /a A\nPUT /b B\nPUT /c C\nFORMER /old /b\nOPEN Slow\nMOVE /a /old TAKEOVER")
+  line = console.approve()
+  if each(true, false) {
+    _ = console.publish("MERGE /b /c")
+  } else {
+    console.run("REFERRERS /old https://news.org/story")
+  }
+
+  console.run("RESUME 1")
+  expect console.rejection(line) == "changed"
+}

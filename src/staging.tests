@@ -74,3 +74,13 @@ test "a hundred change sets may be open" {
   expect console.rejection("OPEN Another") == "full"
   console.run("DISCARD\nOPEN Another")
 }
+
+test "a change set may have ten thousand steps" {
+  var console = console_after("PUT /other Other\nOPEN Large")
+  for page in 0..10_000 {
+    console.state.directory.put_page(Address("/a/{page}"), "Page")
+  }
+
+  console.run("MOVE /a/* /b/*\nRETIRE /a/0")
+  expect console.rejection("RETIRE /other") == "full"
+}

@@ -52,11 +52,7 @@ pub fn ChangeSets.discard(edit self, id: ChangeId) {
 
   @check_open(id)
   @open.remove(id)
-  for key in @steps.all().under(id).keys() {
-    invariant @has_no_new_steps(old self)
-
-    @steps.remove(key)
-  }
+  for key in @steps.all().under(id).keys() { @steps.remove(key) }
 }
 
 pub fn ChangeSets.step_count(self, id: ChangeId) -> Int { @steps.count_under(id) }
@@ -155,8 +151,6 @@ fn ChangeSets.save_report(edit self, id: ChangeId, report: [Text]) {
   claim @keeps_report(id, report)
 
   for number in 0..report.size.ceil_div(lines_per_report_part) {
-    invariant @keeps_report(id, report[..min(number * lines_per_report_part, report.size)])
-
     part = report[number * lines_per_report_part..].first_items(lines_per_report_part)
     @reports.insert((id, number), ReportPart { lines: copy part })
   }

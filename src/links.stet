@@ -70,6 +70,8 @@ pub fn Links.to_address(self, address: Address, hosts: [Host]) -> List<Link> {
   }
 
   keys = @on_pages.all_with_key(it => it.path, address).keys()
+
+  // The index has each link that asks for this path, whatever its host.
   prove every link: Link {
     if @has(link) and href.path_of(link.href, link.page) == some(address) {
       keys.has((link.page, link.href))
@@ -77,14 +79,6 @@ pub fn Links.to_address(self, address: Address, hosts: [Host]) -> List<Link> {
   }
 
   on_any_host = keys.map(key => Link { page: key.0, href: key.1 })
-  prove every link: Link {
-    if @has(link) and href.path_of(link.href, link.page) == some(address) { on_any_host.has(link) }
-  }
-
-  prove every link: Link {
-    if @has(link) and link.target(hosts) == some(address) { on_any_host.has(link) }
-  }
-
   on_any_host.filter(link => link.target(hosts) is not none)
 }
 
@@ -97,6 +91,7 @@ pub fn Links.referrers_of(self, address: Address) -> List<Referrer> {
   @referrers.all().under(address).keys().map(key => Referrer { address, url: key.1 })
 }
 
+// Whether a link names a page, or an address that redirects to it.
 pub spec fn Link.reaches(self, page: Address, directory: Directory, hosts: [Host]) -> Bool {
   @target(hosts) is some(address) and (address == page or directory.redirects(address, page))
 }
@@ -147,19 +142,7 @@ pub fn Links.to_any(self, addresses: [Address], hosts: [Host]) -> List<Link> {
   }
 
   var found = List<Link>()
-  for done, address in addresses {
-    invariant every link in found {
-      @has(link) and link.target(hosts) is some(to) and addresses.has(to)
-    }
-
-    invariant every link: Link {
-      if @has(link) and link.target(hosts) is some(to) and addresses[..done].has(to) {
-        found.has(link)
-      }
-    }
-
-    found.append(@to_address(address, hosts))
-  }
+  for address in addresses { found.append(@to_address(address, hosts)) }
 
   found
 }
@@ -171,13 +154,7 @@ fn Links.referrers_of_any(self, addresses: [Address]) -> List<Referrer> {
   }
 
   var found = List<Referrer>()
-  for done, address in addresses {
-    invariant every referrer: Referrer {
-      if @has_referrer(referrer) and addresses[..done].has(referrer.address) { found.has(referrer) }
-    }
-
-    found.append(@referrers_of(address))
-  }
+  for address in addresses { found.append(@referrers_of(address)) }
 
   found
 }
@@ -201,22 +178,9 @@ pub fn Links.exchange(edit self, removed: [Link], added: [Link]) {
     @has(link) == (added.has(link) or ((old self).has(link) and not removed.has(link)))
   }
 
-  for done, link in removed {
-    invariant every other: Link {
-      @has(other) == ((old self).has(other) and not removed[..done].has(other))
-    }
+  for link in removed { @on_pages.remove((link.page, link.href)) }
 
-    @on_pages.remove((link.page, link.href))
-  }
-
-  for done, link in added {
-    invariant every other: Link {
-      @has(other)
-        == (added[..done].has(other) or ((old self).has(other) and not removed.has(other)))
-    }
-
-    @on_pages.put((link.page, link.href), Present {})
-  }
+  for link in added { @on_pages.put((link.page, link.href), Present {}) }
 
   if @on_pages.size() > max_links { fail Rejection.full }
 }

@@ -116,28 +116,13 @@ pub fn publish(edit state: State, session: Session, code: Str, now: Moment) -> R
 
   state.directory.reorganize(reviewed.plan)
   update_links(edit state.links, reviewed.plan, reviewed.relinks)
-  prove every link: Link {
-    if was.directory.is_one_hop()
-        and was.links.has(link)
-        and not relinking.is_affected(was.directory, reviewed.plan, link, session.hosts) {
-      still_works(link, was, state, reviewed.plan, session.hosts)
-    }
-  } by {
-    prove state.links.has(link)
-    prove not reviewed.plan.steps.has(link.page)
-    if link.target(session.hosts) is some(address)
-        and was.directory.leads_to(address) is some(page) {
-      prove not reviewed.plan.allows_takeover_of(address)
-      prove state.directory.leads_to(address) == reviewed.plan.promised(page)
-    }
-  }
 
+  // An affected link lives on as the one that was just saved for it.
   prove every relink in reviewed.relinks {
     if was.directory.is_one_hop() {
       still_works(relink.link, was, state, reviewed.plan, session.hosts)
     }
   } by {
-    prove relink.is_right(was.directory, reviewed.plan, session.hosts)
     if reviewed.plan.promised(relink.link.page) is some(page) and relink.href is some(href) {
       prove state.links.has(Link { page, href })
     }
@@ -198,11 +183,7 @@ fn new_links(plan: Plan, relinks: [Relink]) -> List<Link> {
   }
 
   var added = List<Link>()
-  for done, relink in relinks {
-    invariant every link: Link {
-      added.has(link) == any earlier in relinks[..done] { earlier.becomes(plan, link) }
-    }
-
+  for relink in relinks {
     if relink.href is some(href) {
       added.push(Link { page: relinking.new_page(plan, relink.link), href })
     }

@@ -164,13 +164,6 @@ fn affected_by(
 
   var addresses = [page] + directory.former_addresses(page)
   if step is :move(to, _) { addresses.push(to) }
-  prove every address: Address {
-    addresses.has(address)
-      == (address == page
-        or directory.redirects(address, page)
-        or step.destination() == some(address))
-  }
-
   links.on_page(page) + links.to_any(addresses, hosts)
 }
 

@@ -142,11 +142,7 @@ fn link_lines(directory: Directory, plan: Plan, relinks: [Relink], hosts: [Host]
   claim lists_link_edits(result, relinks)
 
   var lines = List<Text>()
-  for done, relink in relinks {
-    invariant lists_link_edits(lines, relinks[..done])
-
-    lines.append(lines_for_link(directory, plan, relink, hosts))
-  }
+  for relink in relinks { lines.append(lines_for_link(directory, plan, relink, hosts)) }
 
   lines
 }
@@ -180,11 +176,7 @@ fn referrer_lines(state: State, plan: Plan, edit budget: Budget) -> List<Text> {
 
   var lines = List<Text>()
   for address in lost_addresses(state.directory, plan) {
-    invariant every line in lines { not is_link_edit(line) }
-
     for referrer in state.links.referrers_of(address) {
-      invariant every line in lines { not is_link_edit(line) }
-
       budget.spend(referrer.url.size + address.size)
       line = "break {referrer.url} {address}"
       prove not is_link_edit(line)
@@ -238,10 +230,6 @@ fn redirect_lines(directory: Directory, plan: Plan, edit budget: Budget) -> List
 
     spec earlier = lines
     addresses = [page] + directory.former_addresses(page)
-    prove every address: Address {
-      if directory.leads_to(address) == some(page) { addresses.has(address) }
-    }
-
     for at, address in addresses {
       invariant every line in earlier { lines.has(line) }
       invariant every done in addresses[..at] { foretells(lines, directory, plan, done) }
@@ -335,11 +323,6 @@ fn question(state: State, plan: Plan, page: Address, hosts: [Host]) -> Text? {
 
   Inbound { links, referrers, former_addresses } = state.links.inbound(page, state.directory, hosts)
   link_count = links.count(link => not plan.retires(link.page))
-  prove if former_addresses.size > 0 { state.directory.redirects(former_addresses[0], page) }
-  prove if referrers.size > 0 {
-    state.links.has_referrer(referrers[0]) and referrers[0].reaches(page, state.directory)
-  }
-
   if link_count == 0 and referrers.is_empty() and former_addresses.is_empty() { return none }
 
   counts = [

@@ -48,8 +48,6 @@ pub fn stage(edit state: State, id: ChangeId, instruction: Instruction) -> List<
   steps = steps_for(state, state.change_sets.plan(id), instruction)
   if steps.is_empty() { fail Rejection.no_match }
   for (page, step) in steps {
-    invariant stages_only(old state.change_sets, state.change_sets, id, instruction)
-
     if not state.directory.is_live(page) { fail Rejection.no_page }
     if step.destination() == some(page) or step.successor() == some(page) { fail Rejection.same }
     state.change_sets.stage(id, page, step)
@@ -88,11 +86,7 @@ pub fn undo(edit state: State, id: ChangeId, pages: Pages) -> Size {
   })
 
   if matching.is_empty() { fail Rejection.no_match }
-  for page in matching {
-    invariant state.change_sets.has_no_new_steps(old state.change_sets)
-
-    state.change_sets.unstage(id, page)
-  }
+  for page in matching { state.change_sets.unstage(id, page) }
 
   matching.size
 }

@@ -123,6 +123,7 @@ pub fn ChangeSets.mark_published(
   now: Moment,
   report: [Text],
 ) {
+  claim succeeds == (old @open).has(id)
   claim if succeeds { @keeps_report(id, report) }
   claim @has_no_new_steps(old self)
 

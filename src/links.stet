@@ -163,6 +163,7 @@ fn Links.referrers_of_any(self, addresses: [Address]) -> List<Referrer> {
 
 // Replaces a page's links.
 pub fn Links.set_links(edit self, page: Address, hrefs: [Text]) {
+  claim if hrefs.is_empty() { succeeds or fails Rejection.full }
   claim if succeeds {
     every link: Link {
       @has(link) == if link.page == page { hrefs.has(link.href) } else { (old self).has(link) }

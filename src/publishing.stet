@@ -1,8 +1,8 @@
 // Makes a reviewed change set live.
 import ./address { Address }
 import ./directory
-import ./links { Link, Links }
 import ./href { Host }
+import ./links { Link, Links }
 import ./plan { Plan }
 import ./rejection { Rejection }
 import ./relinking { Relink }
@@ -19,6 +19,11 @@ pub fn publish(edit state: State, session: Session, code: Str, now: Moment) -> R
   // The site changes only by the plan of a review that has no problems and no open questions.
   claim before directory.Directory.reorganize(_, plan) {
     last Review.new returned reviewed and reviewed.is_ready() and identical(plan, reviewed.plan)
+  }
+
+  // A ready change set is published when it's given its code, unless the site would be too large.
+  claim if last Review.new returned reviewed and reviewed.is_ready() and reviewed.code() == code {
+    succeeds or fails Rejection.full
   }
 
   // That plan is what's staged in the editor's change set, and the editor sent that review's code.
@@ -155,6 +160,7 @@ pub spec fn still_works(
 
 // All the old links are removed before any new one is added, since pages may have swapped places.
 fn update_links(edit links: Links, plan: Plan, relinks: [Relink]) {
+  claim succeeds or fails Rejection.full
   claim if succeeds {
     every link: Link {
       links.has(link)

@@ -24,7 +24,10 @@ pub type Review {
 }
 
 pub fn Review.new(state: State, id: ChangeId, hosts: [Host]) -> Review {
-  claim if succeeds { result.id == id and result.is_of(state) }
+  claim if succeeds {
+    state.change_sets.open.has(id) and result.id == id and result.is_of(state)
+  }
+
   claim if succeeds {
     result.is_ready() == is_settled(state, id, result.plan, hosts)
   }

@@ -139,3 +139,15 @@ test "a change set that's too large to publish is refused at review" {
   expect console.rejection("REVIEW") == "too_large"
   expect console.rejection("PUBLISH 0") == "too_large"
 }
+
+test "redirects and other sites' links count toward that size too" {
+  state = console_after("PUT /a A\nREFERRERS /a https://news.org/\nOPEN Tidying\nRETIRE /a").state
+  plan = state.change_sets.plan(ChangeId(1))
+  var used_up = Budget()
+  used_up.spend(budget.max_bytes - 200)  // This leaves room for one item, but none of its text.
+  if each(true, false) {
+    expect redirect_lines(state.directory, plan, edit used_up) fails :too_large
+  } else {
+    expect referrer_lines(state, plan, edit used_up) fails :too_large
+  }
+}

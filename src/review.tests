@@ -151,3 +151,17 @@ test "redirects and other sites' links count toward that size too" {
     expect referrer_lines(state, plan, edit used_up) fails :too_large
   }
 }
+
+test "a percent sign that begins no escape doesn't hide a link, or spoil one that's rewritten" {
+  var console = console_after("""
+    PUT /100%-zürich Zürich
+    PUT /shop/a A
+    LINKS /shop/a /100%-z%C3%BCrich 50%-off%20sale.pdf
+    OPEN Tidying
+    RETIRE /100%-zürich
+    MOVE /shop/a /a
+    """)
+  expect console.reviewed("ask").starts_with("ask /100%25-z%C3%BCrich has 1 link,")
+  expect console.reviewed("rewrite")
+    == "rewrite /shop/a 50%-off%20sale.pdf shop/50%25-off%20sale.pdf"
+}

@@ -29,8 +29,7 @@ pub fn of_path(path: Str) -> Address? {
     if index > 0 and not spelling.ends_with("/") { spelling.push('/') }
 
     // A percent sign that begins no escape, as in 50%-off, stands for itself.
-    decoded = segment.bytes.percent_decode() else copy segment.bytes
-    spelling.add(decoded.percent_encode(unescaped))
+    spelling.add(segment.bytes.percent_decode_lenient().percent_encode(unescaped))
   }
 
   Address.of(spelling)

@@ -32,3 +32,20 @@ test "an address that the console prints can be typed back" (pieces: List<u8>) {
   typed = "/" + pieces.map(piece => choices[piece % choices.size]).join("")
   if of_path(typed) is some(address) { expect parse(address) == some(address) }
 }
+
+test "a name is the same address whichever of its characters are escaped" (
+  pieces: List<(u8, Bool)>,
+) {
+  // None of these is a hex digit, so a bare percent sign never begins an escape.
+  choices = ["%", "x", "-", "é", "+", "*", "\""]
+  var name = "", mixed = ""
+  for (piece, is_escaped) in pieces.first_items(100) {
+    character = choices[piece % choices.size]
+    name.add(character)
+    mixed.add(if is_escaped { character.bytes.percent_encode(ascii_set("")) } else { character })
+  }
+
+  expect of_path("/{mixed}") is some(address)
+    and of_path("/{name}") == some(address)
+    and address.percent_decode() == some("/{name}")
+}

@@ -9,7 +9,7 @@ import ./state { State }
 
 pub type TestConsole {
   pub state: State = State {},
-  session: Session = Session { editor: "ann", hosts: ["example.edu"] },
+  pub session: Session = Session { editor: "ann", hosts: ["example.edu"] },
 }
 
 // Returns a console that has accepted each line of the script.

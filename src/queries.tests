@@ -99,3 +99,14 @@ test "links are checked as they're recorded" {
   expect console.rejection("REFERRERS /a news.org") == "bad_referrer"
   expect console.send("SHOW /a").contains("link kept ")
 }
+
+test "a link is the site's own even if it, or the server's option, spells out the usual port" {
+  (host, href) = each(
+    ("example.edu:443", "https://example.edu:443/a"),
+    ("example.edu:443", "https://example.edu/a"),
+    ("example.edu", "https://example.edu:/a"),
+  )
+  var console = console_after("PUT /a A\nPUT /b B\nLINKS /b {href}")
+  console.session.hosts = [Host(host)]
+  expect console.send("SHOW /a") == "page /a A\nfrom /b {href}\nOK found"
+}

@@ -36,6 +36,26 @@ test "a link to another host, port or scheme leaves the site" {
   expect is_acceptable(href, "/a") and target(href, "/a", hosts) is none
 }
 
+// One of the ways to write a server's name and port. Port 0 stands for the usual ones.
+fn any_spelling(name: Str, port: Int) -> Text {
+  suffix = if port == 0 { each("", ":", ":80", ":443") } else { each(":{port}", ":0{port}") }
+  each(name, name.upper_ascii(), "{name}.") + suffix
+}
+
+test "a link is the site's own exactly when it names the same server, however each is spelled" {
+  servers = [("example.edu", 0), ("example.edu", 8080), ("www.example.edu", 0)]
+  (own, linked) = (servers[each(0..3)], servers[each(0..3)])
+  host = Host(any_spelling(own.0, own.1))
+  href = "https://{any_spelling(linked.0, linked.1)}/g"
+  expect (target(href, "/a", [host]) is not none) == (own == linked)
+}
+
+test "a link can reach any host that the server accepts" (pieces: List<u8>) {
+  choices = ["example", ".", "edu", ":", "443", "8080", "-"]
+  text = pieces.first_items(6).map(piece => choices[piece % choices.size]).join("")
+  if Host.of(text) is some(host) { expect target("//{host}/g", "/a", [host]) == some("/g") }
+}
+
 test "an href that browsers disagree on, or that leads to no address, isn't accepted" {
   expect not is_acceptable(each("a\\b", "http:g", "///g"), "/a")
   expect is_acceptable("g".repeat(999), "/a") and not is_acceptable("g".repeat(999), "/a/")

@@ -15,7 +15,7 @@
 
 ## Other rules
 - Addresses are case-sensitive, and `/a`, `/a/` and `/a/index.html` are three addresses. Record an alias with `FORMER`. Dot segments, repeated slashes and percent escapes don't make an address different.
-- An absolute link is the site's own if it's http or https, and its host is a `--host`, with no port but 80 or 443 unless `--host` gives one. A page's `<base>` isn't known, so record such a page's links from the root.
+- An absolute link is the site's own if it's http or https, and it has the name and port of a `--host`. Case and a final dot don't matter, and no port, 80 and 443 all count as the same port. A page's `<base>` isn't known, so record such a page's links from the root.
 - A rewritten link keeps its style (absolute, from the root or relative), its query and its fragment. An affected link that went through a redirect is pointed straight at the page.
 - A relative link to something that isn't in the inventory, such as a picture, is rewritten so that it still asks for the same address. Put a file in the inventory to have it move with its folder.
 - Links to a page that's retired with no successor are removed. So are links to a gone address that a move takes over.

@@ -7,7 +7,21 @@ const max_href_size = 2_000
 pub type Host = Text where is_host(it), "has to be a host, such as www.example.edu"
 
 fn is_host(text: Str) -> Bool {
-  not text.is_empty() and text.bytes.all(c => c.is_letter() or c.is_digit() or c is '-' | '.' | ':')
+  (name, _) = server_of(text) else return false
+  not name.is_empty() and name.bytes.all(c => c.is_letter() or c.is_digit() or c is '-' | '.')
+}
+
+// A host's name without its final dot, and its port unless that's one of the usual two.
+fn server_of(host_and_port: Str) -> (Str, Int?)? {
+  (name, port) = try Url.split_host_port(host_and_port)
+  (name.trim_suffix("."), if port is some(80 | 443) { none } else { port })
+}
+
+fn is_same_server(host: Str, other: Str) -> Bool {
+  server_of(host) is some((name, port))
+    and server_of(other) is some((other_name, other_port))
+    and name.equals_no_case_ascii(other_name)
+    and port == other_port
 }
 
 // Whether an editor may record this href on that page. A relative one has to lead to an address, or
@@ -28,9 +42,8 @@ pub fn target(href: Str, page: Address, hosts: [Host]) -> Address? {
   claim result is none or result == path_of(href, page)
 
   parts = try Url.raw_parts(href)
-  if parts.host is some(host) {
-    name = if parts.port is some(80 | 443) { host } else { parts.host_and_port }
-    if not hosts.any(own => own.equals_no_case_ascii(name)) { return none }
+  if parts.host is not none and not hosts.any(own => is_same_server(own, parts.host_and_port)) {
+    return none
   }
 
   path_of(href, page)

@@ -140,6 +140,21 @@ test "a change set that's too large to publish is refused at review" {
   expect console.rejection("PUBLISH 0") == "too_large"
 }
 
+test "the links that retire with their pages count toward that size" {
+  folder = "/{"x".repeat(980)}/"
+  var console = console_after("OPEN Huge")
+  hrefs = List.filled_by(6_000, i => "tel:{i}").join(" ")
+  for page in 0..12 {
+    console.run("PUT {folder}{page} Page\nLINKS {folder}{page} {hrefs}")
+  }
+
+  console.run("RETIRE {folder}*")
+  expect console.send("REVIEW").lines().last() is some(last) and last.starts_with("ERR too_large ")
+
+  console.run("UNDO {folder}0\nUNDO {folder}1")
+  expect console.approve().starts_with("PUBLISH ")
+}
+
 test "redirects and other sites' links count toward that size too" {
   state = console_after("PUT /a A\nREFERRERS /a https://news.org/\nOPEN Tidying\nRETIRE /a").state
   plan = state.change_sets.plan(ChangeId(1))

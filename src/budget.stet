@@ -3,9 +3,9 @@
 import ./rejection { Rejection }
 
 pub const max_bytes = 64 << 20
-const bytes_per_item = 100
+pub const bytes_per_item = 100
 
-pub type Budget { spent: Int = 0 }
+pub type Budget { pub readonly spent: Int = 0 }
 
 pub fn Budget.new() -> Budget { Budget {} }
 

@@ -4,6 +4,7 @@ import ./commands
 import ./protocol
 import ./queries
 import ./reply
+import ./review { Review }
 import ./session { Session }
 import ./state { State }
 
@@ -32,6 +33,11 @@ pub fn TestConsole.send(edit self, line: Str) -> Text {
 
 // Reviews the change set, which has to be ready, and returns the line that publishes it.
 pub fn TestConsole.approve(edit self) -> Text { publish_line(@send("REVIEW")) }
+
+// How much of the limit on a publication's size the change set uses.
+pub fn TestConsole.counted_size(self) -> Int {
+  Review(@state, @session.change_id(), @session.hosts).size
+}
 
 pub fn publish_line(review: Str) -> Text {
   review.cut_text("\nOK ready; send ").1 else panic("the change set isn't ready: {review}")

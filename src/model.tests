@@ -3,6 +3,7 @@
 // only as PUBLISH says to, and like a browser, it then follows them.
 import random
 import url
+import ./budget { bytes_per_item }
 import ./console { console_after, publish_line, TestConsole }
 
 const addresses: List<Text> = [
@@ -305,6 +306,17 @@ fn Model.after(self, fates: Map<Page, Fate>, output: Str) -> Model {
   next
 }
 
+fn Model.link_texts(self) -> Set<Text> { Set.of(@links.map(link => @homes[link.0] + link.1)) }
+
+// The least that it takes to save the links and redirects that differ in `next`.
+fn Model.size_of_change(self, next: Model) -> Int {
+  (links, next_links, table_lines) = (@link_texts(), next.link_texts(), @redirect_table())
+  items = links.difference(next_links).keys()
+    + next.redirect_table().filter(line => not table_lines.has(line))
+  new_links = next_links.difference(links).keys()
+  items.sum(item => bytes_per_item + item.size) + new_links.sum(link => link.size)
+}
+
 // What PUBLISH said to do with a link.
 fn edited(output: Str, home: Str, href: Str) -> Text? {
   for line in output.lines() {
@@ -455,6 +467,7 @@ fn Run.review(edit self, edit draft: Draft) -> Text? {
 }
 
 fn Run.publish(edit self, draft: Draft, review: Str) {
+  counted_size = @console.counted_size()
   output = @console.send(publish_line(review))
   expect output.ends_with("\nOK published change set {draft.number}")
   edits = lines_of(output, edit_words)
@@ -463,6 +476,7 @@ fn Run.publish(edit self, draft: Draft, review: Str) {
 
   next = @model.after(draft.fates(), output)
   @model.expect_foretold(next, draft.fates(), review)
+  expect counted_size >= @model.size_of_change(next)
   next.expect_same(edit @console, output)
   for edit other in @drafts { other.outdate(@model, next) }
   @model = next

@@ -21,6 +21,7 @@ pub type Review {
   pub readonly redirects: List<Text>,  // the redirect table's new and changed lines
   pub readonly problems: List<Text>,
   pub readonly questions: List<Text>,
+  pub readonly size: Int,  // what counts toward the limit on a publication, in bytes
 }
 
 pub fn Review.new(state: State, id: ChangeId, hosts: [Host]) -> Review {
@@ -53,6 +54,7 @@ pub fn Review.new(state: State, id: ChangeId, hosts: [Host]) -> Review {
     redirects: redirect_lines(state.directory, plan, edit budget),
     problems: problems(state, id, plan, plan.steps.keys()),
     questions: questions(state, plan, hosts),
+    size: budget.spent,
     plan,
     relinks,
     effects,

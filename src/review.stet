@@ -6,7 +6,7 @@ import ./budget { Budget }
 import ./change_sets { ChangeId }
 import ./directory { Conflict, Directory }
 import ./href { Host }
-import ./links { Inbound, Link, Referrer }
+import ./links { Inbound, Link, Links, Referrer }
 import ./plan { Plan }
 import ./relinking { Relink }
 import ./reply
@@ -46,6 +46,7 @@ pub fn Review.new(state: State, id: ChangeId, hosts: [Host]) -> Review {
   plan = state.change_sets.plan(id)
   var budget = Budget()
   relinks = relinking.relinks(state.directory, state.links, plan, hosts, edit budget)
+  count_retired_links(state.links, plan, edit budget)
   effects = page_lines(state.directory, plan)
     + link_lines(state.directory, plan, relinks, hosts)
     + referrer_lines(state, plan, edit budget)
@@ -91,6 +92,14 @@ pub fn Review.to_reply(self) -> Text {
 }
 
 fn Review.lines(self) -> List<Text> { @effects + @redirects + @problems + @questions }
+
+// These links get no lines, but publishing has to remove each one.
+fn count_retired_links(links: Links, plan: Plan, edit budget: Budget) {
+  for page, _ in plan.steps {
+    if not plan.retires(page) { continue }
+    for link in links.on_page(page) { budget.spend(page.size + link.href.size) }
+  }
+}
 
 // ## What would happen
 

@@ -1,4 +1,5 @@
 import server/saved_state
+import ./console { console_after }
 import ./reply
 import ./state { State }
 
@@ -83,4 +84,22 @@ test "a step that would lose a page or a visitor is a conflict" {
   expect last_conflict([("/b", :merge("/was-a"))]) == :no_successor("/was-a")
   expect last_conflict([("/a", :merge("/b")), ("/b", :merge("/a"))]) == :successor_leaves("/a")
   expect last_conflict([("/a", :retire(:page("/a")))]) == :successor_leaves("/a")
+}
+
+test "a review foresees that the site has no room for the new addresses" {
+  set_time_limit(120s)
+  var console = console_after("PUT /a A\nPUT /b B\nFORMER /old /a\nOPEN Renaming")
+  for page in 3..499_999 {
+    console.state.directory.put_page(Address("/p/{page}"), "Page")
+  }
+
+  console.run("MOVE /a /x\nMOVE /b /y")
+  expect console.send("REVIEW").lines().last() is some(last) and last.starts_with("ERR full ")
+
+  // An address that's known already takes no more room, so this just fills the site.
+  console.run("MOVE /b /old TAKEOVER")
+  line = console.approve()
+  console.run(line)
+  expect console.rejection("PUT /c C") == "full" and console.rejection("FORMER /c GONE") == "full"
+  expect console.publish("MOVE /x /a").ends_with("\nOK published change set 2")
 }

@@ -21,9 +21,9 @@ pub fn publish(edit state: State, session: Session, code: Str, now: Moment) -> R
     last Review.new returned reviewed and reviewed.is_ready() and identical(plan, reviewed.plan)
   }
 
-  // A ready change set is published when it's given its code, unless the site would be too large.
+  // A ready change set is published when it's given its code.
   claim if last Review.new returned reviewed and reviewed.is_ready() and reviewed.code() == code {
-    succeeds or fails Rejection.full
+    succeeds
   }
 
   // That plan is what's staged in the editor's change set, and the editor sent that review's code.

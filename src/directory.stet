@@ -148,6 +148,11 @@ pub fn Directory.is_anothers(self, address: Address, page: Address) -> Bool {
   @entries.get(address) is some(entry) and entry != :moved(page)
 }
 
+// No address is ever forgotten, so each move to a new one takes up room.
+pub fn Directory.has_room_for(self, plan: Plan) -> Bool {
+  @entries.size() + plan.arrivals.count((to, _) => not @entries.has(to)) <= max_addresses
+}
+
 // What an address that no page moves to holds afterwards.
 pub fn Entry.after(self, plan: Plan, address: Address) -> Entry {
   page = if self is :live(_) { address } else { @redirect() else return :gone }
@@ -224,7 +229,6 @@ pub fn Directory.reorganize(edit self, plan: Plan) {
   before = copy self
   @redirect_leavers(plan)
   @place_arrivals(plan, before)
-  if @entries.size() > max_addresses { fail Rejection.full }
 }
 
 fn Directory.redirect_leavers(edit self, plan: Plan) {

@@ -163,7 +163,6 @@ fn Links.referrers_of_any(self, addresses: [Address]) -> List<Referrer> {
 
 // Replaces a page's links.
 pub fn Links.set_links(edit self, page: Address, hrefs: [Text]) {
-  claim if hrefs.is_empty() { succeeds or fails Rejection.full }
   claim if succeeds {
     every link: Link {
       @has(link) == if link.page == page { hrefs.has(link.href) } else { (old self).has(link) }
@@ -172,6 +171,7 @@ pub fn Links.set_links(edit self, page: Address, hrefs: [Text]) {
 
   if not hrefs.all(each => href.is_acceptable(each, page)) { fail Rejection.bad_link }
   @exchange(@on_page(page), hrefs.map(each => Link { page, href: each }))
+  if @on_pages.size() > max_links { fail Rejection.full }
 }
 
 pub fn Links.exchange(edit self, removed: [Link], added: [Link]) {
@@ -182,8 +182,6 @@ pub fn Links.exchange(edit self, removed: [Link], added: [Link]) {
   for link in removed { @on_pages.remove((link.page, link.href)) }
 
   for link in added { @on_pages.put((link.page, link.href), Present {}) }
-
-  if @on_pages.size() > max_links { fail Rejection.full }
 }
 
 // Replaces the list of other sites' pages that link to an address.

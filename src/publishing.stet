@@ -21,6 +21,8 @@ pub fn publish(edit state: State, session: Session, code: Str, now: Moment) -> R
     last Review.new returned reviewed and reviewed.is_ready() and identical(plan, reviewed.plan)
   }
 
+  claim if succeeds { was.directory.has_room_for(result.plan) }
+
   // A ready change set is published when it's given its code.
   claim if last Review.new returned reviewed and reviewed.is_ready() and reviewed.code() == code {
     succeeds
@@ -159,16 +161,14 @@ pub spec fn still_works(
 }
 
 // All the old links are removed before any new one is added, since pages may have swapped places.
+// Each new link replaces an old one, so there's always room.
 fn update_links(edit links: Links, plan: Plan, relinks: [Relink]) {
-  claim succeeds or fails Rejection.full
-  claim if succeeds {
-    every link: Link {
-      links.has(link)
-        == ((any relink in relinks { relink.becomes(plan, link) })
-          or ((old links).has(link)
-            and not plan.retires(link.page)
-            and every relink in relinks { relink.link != link }))
-    }
+  claim every link: Link {
+    links.has(link)
+      == ((any relink in relinks { relink.becomes(plan, link) })
+        or ((old links).has(link)
+          and not plan.retires(link.page)
+          and every relink in relinks { relink.link != link }))
   }
 
   for page, _ in plan.steps {
@@ -177,7 +177,7 @@ fn update_links(edit links: Links, plan: Plan, relinks: [Relink]) {
         == ((old links).has(link) and (_rest.has(link.page) or not plan.retires(link.page)))
     }
 
-    if plan.retires(page) { links.set_links(page, []) }
+    if plan.retires(page) { links.exchange(links.on_page(page), []) }
   }
 
   links.exchange(relinks.map(relink => relink.link), new_links(plan, relinks))

@@ -21,5 +21,5 @@ pub table Rejection | explanation: Str {
   changed           | "that code isn't from an up-to-date review; REVIEW again"
   too_large         | "the change set affects too many links and redirects; split it"
   blocked           | "the change set has problems or open questions; see REVIEW"
-  full              | "the console has no room for more of those"
+  full              | "that needs more addresses, links, referrers, change sets or steps than fit"
 }

@@ -8,6 +8,7 @@ import ./directory { Conflict, Directory }
 import ./href { Host }
 import ./links { Inbound, Link, Links, Referrer }
 import ./plan { Plan }
+import ./rejection { Rejection }
 import ./relinking { Relink }
 import ./reply
 import ./state { State }
@@ -29,6 +30,7 @@ pub fn Review.new(state: State, id: ChangeId, hosts: [Host]) -> Review {
     state.change_sets.open.has(id) and result.id == id and result.is_of(state)
   }
 
+  claim if succeeds { state.directory.has_room_for(result.plan) }
   claim if succeeds {
     result.is_ready() == is_settled(state, id, result.plan, hosts)
   }
@@ -44,6 +46,8 @@ pub fn Review.new(state: State, id: ChangeId, hosts: [Host]) -> Review {
   }
 
   plan = state.change_sets.plan(id)
+  if not state.directory.has_room_for(plan) { fail Rejection.full }
+
   var budget = Budget()
   relinks = relinking.relinks(state.directory, state.links, plan, hosts, edit budget)
   count_retired_links(state.links, plan, edit budget)

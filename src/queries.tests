@@ -110,3 +110,26 @@ test "a link is the site's own even if it, or the server's option, spells out th
   console.session.hosts = [Host(host)]
   expect console.send("SHOW /a") == "page /a A\nfrom /b {href}\nOK found"
 }
+
+test "the site may have a million links, and a publication can still rewrite them" {
+  set_time_limit(120s)
+  var console = console_after("PUT /a A\nPUT /b B\nLINKS /b a")
+  hrefs = List.filled_by(999, i => "tel:{i}")
+  for page in 0..1_001 { console.state.links.set_links(Address("/p/{page}"), hrefs) }
+
+  expect console.rejection("LINKS /a b") == "full"
+  expect console.publish("MOVE /a /c").contains("\nrewrite /b a c\n")
+  console.run("LINKS /b\nLINKS /c b")
+}
+
+test "the site may have half a million referrers" {
+  set_time_limit(120s)
+  var console = console_after("PUT /a A")
+  urls = List.filled_by(1_000, i => "//x/{i}")
+  for page in 0..499 {
+    console.state.links.set_referrers(Address("/p/{page}"), urls)
+  }
+
+  console.run("REFERRERS /a {urls.join(" ")}")
+  expect console.rejection("REFERRERS /a {urls.join(" ")} //x/more") == "full"
+}

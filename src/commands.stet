@@ -1,6 +1,8 @@
 // The commands that write. Each one edits a draft of the State, which is discarded if the command
 // is rejected, so a command doesn't have to undo its earlier edits.
+import ./address { Address }
 import ./change_sets { ChangeSet }
+import ./links { Link, Referrer }
 import ./protocol { Command }
 import ./publishing
 import ./rejection { Rejection }
@@ -28,6 +30,39 @@ pub fn run(edit state: State, edit session: Session, command: Command, now: Mome
         and staging.stages_only(old state.change_sets, state.change_sets, id, instruction)
     } else {
       state.change_sets.has_no_new_steps(old state.change_sets)
+    }
+  }
+
+  // Without a review, a command changes only the page or address that it records, and never takes
+  // an address that's in use. So staging, undoing and discarding leave the site as it was.
+  claim if command is not :publish(_) {
+    every address: Address {
+      was = (old state).directory.entries.row(address)
+      state.directory.entries.row(address) == was or match command {
+        :put(page, title) => page == address
+          and was is none | some(:live(_))
+          and state.directory.entries.row(page) == some(:live(title))
+        :former(former, _) => former == address and was is none
+        else => false
+      }
+    }
+  }
+
+  claim if succeeds and command is not :publish(_) {
+    every link: Link {
+      state.links.has(link)
+        == if command is :links(page, hrefs) and link.page == page {
+          hrefs.has(link.href)
+        } else {
+          (old state).links.has(link)
+        }
+    }
+  }
+
+  // No other command makes the console forget that another site links to a page.
+  claim if succeeds and command is not :referrers(_, _) {
+    every referrer: Referrer {
+      state.links.has_referrer(referrer) == (old state).links.has_referrer(referrer)
     }
   }
 

@@ -178,7 +178,11 @@ test "whatever fails, a publication is saved whole or not at all, and a confirme
     reply = simulate(() => send("ann", line))
 
     sign_in("bob")
-    seen = ["REDIRECTS", "SHOW /b", "REPORT 1", "RESUME 1"].map(query => send("bob", query))
+
+    // Ann's connection may have broken while her save goes on. RESUME is a write, so it waits for
+    // that.
+    resumed = send("bob", "RESUME 1")
+    seen = ["REDIRECTS", "SHOW /b", "REPORT 1"].map(query => send("bob", query))
     if seen[0] == "OK 0 former addresses" {
       expect not reply.contains("OK published")
       expect seen[1] == "page /b B\nlink a reaches /a\nOK found"
@@ -189,7 +193,7 @@ test "whatever fails, a publication is saved whole or not at all, and a confirme
       expect seen[0] == "redirect /a /c\nOK 1 former address"
       expect seen[1] == "page /b B\nlink c reaches /c\nOK found"
       expect seen[2] == "move /a /c\nrewrite /b a c\nOK change set 1"
-      expect seen[3].starts_with("ERR not_open ")
+      expect resumed.starts_with("ERR not_open ")
     }
   })
 }

@@ -79,6 +79,10 @@ pub fn Links.to_address(self, address: Address, hosts: [Host]) -> List<Link> {
   }
 
   on_any_host = keys.map(key => Link { page: key.0, href: key.1 })
+  prove every link in on_any_host {
+    @has(link) and href.path_of(link.href, link.page) == some(address)
+  }
+
   on_any_host.filter(link => link.target(hosts) is not none)
 }
 

@@ -30,6 +30,9 @@ pub type ChangeSets {
 
   // For each address that a page has left or moved to, the count of publications just afterwards.
   changed_hands: store.Table<Address, Int> = store.Table(),
+
+  // The same count, for each address whose page has taken in one that was merged or retired.
+  took_in: store.Table<Address, Int> = store.Table(),
 }
 
 pub ChangeSets is store.Tables
@@ -133,6 +136,7 @@ pub fn ChangeSets.mark_published(
   for page, step in @plan(id).steps {
     @changed_hands.put(page, @published.size())
     if step is :move(to, _) { @changed_hands.put(to, @published.size()) }
+    if step.successor() is some(successor) { @took_in.put(successor, @published.size()) }
   }
 
   @discard(id)
@@ -157,9 +161,16 @@ fn ChangeSets.save_report(edit self, id: ChangeId, report: [Text]) {
   }
 }
 
-// Whether a page has left or moved to an address that a step names, since the step was staged.
+// Whether, since a step was staged, the page that it retires has taken in another, or a page has
+// left or moved to an address that it names.
 pub spec fn ChangeSets.is_stale(self, id: ChangeId, page: Address) -> Bool {
   staged = @steps.row((id, page)) else return false
+  if staged.step is :retire(_)
+      and @took_in.row(page) is some(count)
+      and count > staged.publication_count {
+    return true
+  }
+
   any address: Address {
     staged.step.names(page, address)
       and @changed_hands.row(address) is some(count)
@@ -167,12 +178,16 @@ pub spec fn ChangeSets.is_stale(self, id: ChangeId, page: Address) -> Bool {
   }
 }
 
-// An address in a page's step that has changed hands since the step was staged. It may now name a
-// page that the editor didn't mean.
+// The address that makes a page's step stale. It may now name a page that the editor didn't mean,
+// or one that holds more than they meant to retire.
 pub fn ChangeSets.stale_address(self, id: ChangeId, page: Address) -> Address? {
   claim (result is not none) == @is_stale(id, page)
 
   Staged { step, publication_count } = try @steps.get((id, page))
+  if step is :retire(_) and @took_in.get(page) is some(count) and count > publication_count {
+    return page
+  }
+
   for named in [some(page), step.destination(), step.successor()] {
     if named is some(address)
         and @changed_hands.get(address) is some(count)

@@ -125,6 +125,23 @@ test "a change set outlasts its connection and a restart, and another editor can
   })
 }
 
+test "a retirement whose page has taken in another is still stale after a restart" {
+  with_server(() => {
+    run_script("ann", "PUT /b B\nPUT /c C\nPUT /d D\nOPEN Slow\nRETIRE /b /d")
+    run_script("ann", "OPEN Quick\nRETIRE /c /b")
+    run_script("ann", publish_line(send("ann", "REVIEW")))
+    power_loss()
+    start([])
+
+    sign_in("bob")
+    run_script("bob", "RESUME 1")
+    expect send("bob", "REVIEW").contains("\nproblem /b stale another change set has altered /b;")
+    run_script("bob", "RETIRE /b /d")
+    run_script("bob", publish_line(send("bob", "REVIEW")))
+    expect send("bob", "REDIRECTS") == "redirect /b /d\nredirect /c /d\nOK 2 former addresses"
+  })
+}
+
 test "a rejected command leaves the change set as it was" {
   with_server(() => {
     run_script("ann", "PUT /a A\nOPEN Renaming\nMOVE /a /b")
@@ -137,7 +154,11 @@ test "when two editors publish clashing change sets at once, one is refused" {
   with_server(() => {
     sign_in("bob")
     run_script("ann", "PUT /a A\nPUT /b B\nOPEN Ann's\nOPEN Bob's\nRESUME 1")
-    (first, second) = each(("MOVE /a /x", "MOVE /b /x"), ("MERGE /a /b", "MERGE /b /a"))
+    (first, second) = each(
+      ("MOVE /a /x", "MOVE /b /x"),
+      ("MERGE /a /b", "MERGE /b /a"),
+      ("MERGE /a /b", "RETIRE /b GONE"),
+    )
     run_script("ann", first)
     run_script("bob", "RESUME 2\n{second}")
     requests = ["ann", "bob"].map(editor => (editor, publish_line(send(editor, "REVIEW"))))

@@ -133,14 +133,22 @@ fn Model.intend(self, edit draft: Draft, page: Page, fate: Fate) {
   draft.intents[@homes[page]] = Intent { page, fate, named }
 }
 
-// Notes that another change set was published.
-fn Draft.outdate(edit self, earlier: Model, later: Model) {
+// Notes that another change set was published, with these fates.
+fn Draft.outdate(edit self, earlier: Model, later: Model, fates: Map<Page, Fate>) {
   for address in @intents.keys() {
     edit intent = @intents[address]
     if intent.named.any(name => earlier.living_at(name) != later.living_at(name)) {
       intent.is_stale = true
     }
+
+    if intent.retires_an_heir(fates) { intent.is_stale = true }
   }
+}
+
+// Whether this would retire a page that takes in another under those fates.
+fn Intent.retires_an_heir(self, fates: Map<Page, Fate>) -> Bool {
+  @fate is :replace(_) | :gone | :undecided
+    and fates.any((other, _) => other != @page and heir(fates, other) == some(@page))
 }
 
 fn Draft.stale_steps(self) -> List<Text> {
@@ -478,7 +486,13 @@ fn Run.publish(edit self, draft: Draft, review: Str) {
   @model.expect_foretold(next, draft.fates(), review)
   expect counted_size >= @model.size_of_change(next)
   next.expect_same(edit @console, output)
-  for edit other in @drafts { other.outdate(@model, next) }
+  for edit other in @drafts {
+    other.outdate(@model, next, draft.fates())
+    if other.intents.any((_, intent) => intent.retires_an_heir(draft.fates())) {
+      @seen.increment("retirement held back")
+    }
+  }
+
   @model = next
 
   @seen.increment("published")
@@ -502,6 +516,7 @@ test "the console agrees with the model, and the runs reach enough to show it" {
 
   expect seen["published"] > 1_000
   expect seen["published late"] > 50 and seen["outdated code"] > 50
+  expect seen["retirement held back"] > 5
   for word in edit_words { expect seen[word] > 50 }
   for reason in [
     "not_live", "occupied", "contested", "takeover", "no_successor", "successor_leaves", "stale",

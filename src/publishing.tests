@@ -102,6 +102,69 @@ test "a step for a page that another change set has moved has to be undone" {
   expect console.approve().starts_with("PUBLISH ")
 }
 
+// Four pages, and change set 1 with these steps.
+fn with_staged(steps: Str) -> TestConsole {
+  console_after("PUT /b B\nPUT /c C\nPUT /d D\nPUT /e E\nOPEN Slow\n{steps}")
+}
+
+// Publishes these steps in another change set, and goes back to the first.
+fn TestConsole.publish_elsewhere(edit self, steps: Str) {
+  expect @publish(steps).contains("\nOK published ")
+  @run("RESUME 1")
+}
+
+const b_is_stale = "problem /b stale another change set has altered /b; stage this again or UNDO it"
+
+test "a retirement is held back once its page has taken in another, until it's staged again" {
+  var console = with_staged("RETIRE /b GONE")
+  line = console.approve()
+  console.publish_elsewhere(each("MERGE /c /b", "RETIRE /c /b"))
+  expect console.send("REVIEW").ends_with("\n{b_is_stale}\nOK not ready: 1 problem and 0 questions")
+  expect console.rejection(line) == "blocked"
+  expect console.send("FIND /c") == "redirect /c /b\nOK found"
+
+  console.run("RETIRE /b GONE")
+  expect console.send("REVIEW").starts_with("retire /b GONE\ngone /b\ngone /c\nOK ready")
+
+  console.publish_elsewhere("MERGE /d /b")
+  expect console.send("REVIEW").contains(b_is_stale)
+}
+
+test "such a retirement names its own page, even if its successor has changed too, and can be undone" {
+  var console = with_staged("RETIRE /b /d")
+  console.publish_elsewhere("MERGE /c /b\n" + each("", "MOVE /d /e TAKEOVER\nMOVE /e /d TAKEOVER"))
+  expect console.send("REVIEW").ends_with("\n{b_is_stale}\nOK not ready: 1 problem and 0 questions")
+  console.run("UNDO /b")
+  expect console.send("REVIEW") == "OK nothing is staged"
+}
+
+test "a retirement with no answer goes stale too, and is asked about what its page took in" {
+  var console = with_staged("RETIRE /b")
+  expect console.approve().starts_with("PUBLISH ")
+  console.publish_elsewhere("MERGE /c /b")
+  expect console.send("REVIEW").contains("\n{b_is_stale}\nask /b ")
+  expect console.send("REVIEW").ends_with("\nOK not ready: 1 problem and 1 question")
+}
+
+test "a page that has taken in another can still move, merge or be a successor" {
+  (steps, redirects) = each(
+    ("MOVE /b /n\nRETIRE /d /b", "redirect /b /n\nredirect /c /n\nredirect /d /n"),
+    ("MERGE /b /e", "redirect /b /e\nredirect /c /e"),
+    ("MERGE /d /b", "redirect /c /b\nredirect /d /b"),
+  )
+  var console = with_staged(steps)
+  console.publish_elsewhere("MERGE /c /b")
+  line = console.approve()
+  expect console.send(line).ends_with("\n{redirects}\nOK published change set 1")
+}
+
+test "a retirement that's staged after its page took in another is good, even in an older change set" {
+  var console = with_staged("RETIRE /e GONE")
+  console.publish_elsewhere("MERGE /c /b")
+  console.run("RETIRE /b GONE")
+  expect console.approve().starts_with("PUBLISH ")
+}
+
 test "a report that's saved in parts is printed again whole and in order" {
   var console = console_after("PUT /a A\nPUT /b B")
   link_count = each(98, 99, 100, 1_150)

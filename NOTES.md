@@ -1,7 +1,7 @@
 # Notes
 
 ## Open questions
-None.
+- **Should a leftover retirement of a page that's already gone still show `break` lines?** Taken as yes, since a referrer that got `break` is to keep it, although a gone address that isn't taken over is otherwise to get no line. Such a review has a `not_live` problem and can't be published, and the lines go when the step is undone.
 
 ## Rules that must always hold
 1. Every former address leads to a live page in one hop, or is marked gone. No address is ever forgotten.

@@ -18,7 +18,10 @@ const hrefs: List<Text> = [
   "https://example.edu/a/", "//example.edu", "https://other.edu/a",
 ]
 
-const edit_words = ["move", "merge", "retire", "takeover", "rewrite", "unlink", "catch", "break"]
+const edit_words = [
+  "move", "merge", "retire", "takeover", "rewrite", "unlink", "catch", "break", "divert",
+]
+
 const other_sites: List<Text> = ["https://news.org/story", "http://blog.org/"]
 
 type Page = distinct Int
@@ -359,15 +362,20 @@ fn Model.expect_questions(self, fates: Map<Page, Fate>, review: Str) {
     == asked.map(page => @homes[page]).sorted()
 }
 
-// The review has to show each takeover, each loss to another site, and each new line of the table.
+// The review has to show each takeover, each link from another site that loses its page or is sent
+// to an unrelated one, and each new line of the table.
 fn Model.expect_foretold(self, next: Model, fates: Map<Page, Fate>, review: Str) {
-  var takeovers = List<Text>(), breaks = List<Text>()
+  var takeovers = List<Text>(), breaks = List<Text>(), diversions = List<Text>()
   for page, home in next.homes {
     if @is_anothers(home, page) { takeovers.push("takeover {home} was {@line_for(home)}") }
   }
 
   for (site, address) in @referrers {
-    page = @visits[address] else continue
+    page = @visits[address] else {
+      if next.visits[address] is not none { diversions.push("divert {site} {address}") }
+      continue
+    }
+
     if heir(fates, page) is none or next.visits[address] != heir(fates, page) {
       breaks.push("break {site} {address}")
     }
@@ -375,6 +383,7 @@ fn Model.expect_foretold(self, next: Model, fates: Map<Page, Fate>, review: Str)
 
   expect lines_of(review, ["takeover"]).sorted() == takeovers.sorted()
   expect lines_of(review, ["break"]).sorted() == breaks.sorted()
+  expect lines_of(review, ["divert"]).sorted() == diversions.sorted()
 
   (earlier, later) = (@redirect_table(), next.redirect_table())
   foretold = lines_of(review, ["redirect", "gone"])
@@ -510,7 +519,7 @@ fn play(seed: u64) -> Map<Text, Int> {
 test "the console agrees with the model, and the runs reach enough to show it" {
   set_time_limit(120s)
   var seen = Map<Text, Int>()
-  for seed in 0..200 {
+  for seed in 0..350 {
     for event, count in play(u64(seed)) { seen.get_or_insert(event, 0) += count }
   }
 

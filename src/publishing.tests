@@ -102,9 +102,9 @@ test "a step for a page that another change set has moved has to be undone" {
   expect console.approve().starts_with("PUBLISH ")
 }
 
-// Four pages, and change set 1 with these steps.
-fn with_staged(steps: Str) -> TestConsole {
-  console_after("PUT /b B\nPUT /c C\nPUT /d D\nPUT /e E\nOPEN Slow\n{steps}")
+// Runs a script in change set 1, on a site of four pages.
+fn with_staged(script: Str) -> TestConsole {
+  console_after("PUT /b B\nPUT /c C\nPUT /d D\nPUT /e E\nOPEN Slow\n{script}")
 }
 
 // Publishes these steps in another change set, and goes back to the first.
@@ -186,5 +186,22 @@ test "a code doesn't cover a takeover whose loser has changed, or another site's
   }
 
   console.run("RESUME 1")
+  expect console.rejection(line) == "changed"
+}
+
+test "a takeover of a gone address lists other sites' links to it, in the review and afterwards" {
+  var console =
+    with_staged("FORMER /old GONE\nREFERRERS /old https://other.org/apply\nMOVE /d /old TAKEOVER")
+  effects = "move /d /old\ntakeover /old was gone /old\ndivert https://other.org/apply /old"
+  line = console.approve()
+  expect console.send("REVIEW") == "{effects}\nredirect /d /old\nOK ready; send {line}"
+  expect console.send(line) == "{effects}\nredirect /d /old\nOK published change set 1"
+  expect console.send("REPORT 1") == "{effects}\nOK change set 1"
+}
+
+test "a code doesn't cover a diverted link that's recorded after the review" {
+  var console = with_staged("FORMER /old GONE\nMOVE /d /old TAKEOVER")
+  line = console.approve()
+  console.run("REFERRERS /old https://other.org/apply")
   expect console.rejection(line) == "changed"
 }

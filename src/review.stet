@@ -186,17 +186,21 @@ fn lines_for_link(directory: Directory, plan: Plan, relink: Relink, hosts: [Host
   lines
 }
 
-// The console can't rewrite other sites' links, so it lists those that would lose their page.
+// The console can't rewrite other sites' links, so it lists those that would lose their page, and
+// those that have none now and would start to reach an unrelated one.
 fn referrer_lines(state: State, plan: Plan, edit budget: Budget) -> List<Text> {
   claim if succeeds {
     every line in result { not is_link_edit(line) }
   }
 
+  lost = lost_addresses(state.directory, plan)
+  revived = plan.arrivals.keys().filter(to => state.directory.entries.get(to) is some(:gone))
   var lines = List<Text>()
-  for address in lost_addresses(state.directory, plan) {
+  for address in lost.union(Set.of(revived)).keys().sorted() {
+    word = if lost.has(address) { "break" } else { "divert" }
     for referrer in state.links.referrers_of(address) {
       budget.spend(referrer.url.size + address.size)
-      line = "break {referrer.url} {address}"
+      line = "{word} {referrer.url} {address}"
       prove not is_link_edit(line)
       lines.push(line)
     }
@@ -205,8 +209,8 @@ fn referrer_lines(state: State, plan: Plan, edit budget: Budget) -> List<Text> {
   lines
 }
 
-// The addresses that will no longer lead to their page or its successor, in order.
-fn lost_addresses(directory: Directory, plan: Plan) -> List<Address> {
+// The addresses that will no longer lead to their page or its successor.
+fn lost_addresses(directory: Directory, plan: Plan) -> Set<Address> {
   var lost = Set<Address>()
   for page, step in plan.steps {
     if plan.home_of(page) is none { lost.extend([page] + directory.former_addresses(page)) }
@@ -216,7 +220,7 @@ fn lost_addresses(directory: Directory, plan: Plan) -> List<Address> {
     }
   }
 
-  lost.keys().sorted()
+  lost
 }
 
 // Each address whose entry would change has its new line, unless a page is moving there.

@@ -105,6 +105,56 @@ test "a takeover is a problem until it's agreed, and then the review shows who l
     """)
 }
 
+test "other sites' links to a gone address are listed before its takeover is agreed, among the breaks" {
+  var console = console_after("""
+    PUT /a A
+    PUT /d D
+    PUT /z Z
+    FORMER /old GONE
+    FORMER /untouched GONE
+    REFERRERS /a https://x.org/
+    REFERRERS /old https://y.org/ https://x.org/
+    REFERRERS /untouched https://x.org/
+    REFERRERS /z https://x.org/
+    OPEN Renaming
+    RETIRE /z GONE
+    RETIRE /a GONE
+    MOVE /d /old
+    """)
+  expect console.send("REVIEW").contains("""
+    retire /z GONE
+    break https://x.org/ /a
+    divert https://x.org/ /old
+    divert https://y.org/ /old
+    break https://x.org/ /z
+    gone /a
+    """)
+  expect console.reviewed("problem").starts_with("problem /d takeover /old ")
+}
+
+test "another site's link that reaches a page until the takeover gets only a break line" {
+  var console = console_after("""
+    PUT /c C
+    PUT /d D
+    FORMER /old /c
+    REFERRERS /old https://other.org/apply
+    OPEN Renaming
+    MOVE /d /old TAKEOVER
+    """)
+  console.run(each("", "RETIRE /c GONE"))
+  expect console.reviewed("break") == "break https://other.org/apply /old"
+  expect console.reviewed("divert") == ""
+}
+
+test "a leftover step for a page that's already gone diverts nothing" {
+  var console = console_after("PUT /b B\nREFERRERS /b https://x.org/\nOPEN Slow\nRETIRE /b GONE")
+  _ = console.publish("RETIRE /b GONE")
+  console.run("RESUME 1")
+  expect console.reviewed("problem").starts_with("problem /b not_live ")
+  expect console.reviewed("break") == "break https://x.org/ /b"
+  expect console.reviewed("divert") == ""
+}
+
 test "agreeing to take a free address doesn't cover a page that gets it later" {
   var console = console_after("PUT /a A\nOPEN Renaming\nMOVE /a /x TAKEOVER\nFORMER /x GONE")
   expect console.reviewed("problem").starts_with("problem /a takeover /x ")
@@ -165,6 +215,14 @@ test "redirects and other sites' links count toward that size too" {
   } else {
     expect referrer_lines(state, plan, edit used_up) fails :too_large
   }
+}
+
+test "diverted links count toward that size as broken ones do" {
+  var console = console_after("PUT /a A\nFORMER /old GONE\nOPEN Renaming\nMOVE /a /old TAKEOVER")
+  without_link = console.counted_size()
+  console.run("REFERRERS /old https://news.org/")
+  expect console.counted_size() - without_link
+    == budget.bytes_per_item + "https://news.org/".size + "/old".size
 }
 
 test "a percent sign that begins no escape doesn't hide a link, or spoil one that's rewritten" {

@@ -1,5 +1,6 @@
 // Runs the built server on real sockets and a real disk. It publishes a change set of the most
-// steps allowed, kills the server, and checks that the publication is still there.
+// steps allowed and one that diverts the most referrers, kills the server, and checks that the
+// publications are still there.
 import exec
 import net
 import settings
@@ -8,6 +9,8 @@ import tasks
 
 const page_count = 10_000
 const links_per_page = 20
+const takeover_count = 200
+const referrers_per_address = 2_500
 const client_count = 20
 const token: Literal = "0123456789abcdef0123"
 
@@ -40,6 +43,10 @@ fn Client.receive(edit self) -> List<Text> {
   }
 
   panic("the server closed the connection")
+}
+
+fn Client.publish(edit self) -> List<Text> {
+  @send(@send("REVIEW").last()?.cut_text("; send ").1 else panic("not ready"))
 }
 
 fn check_count(reply: [Text], word: Str, expected: Int) {
@@ -75,6 +82,17 @@ fn load_site(port: net.Port) {
   })
 }
 
+fn stage_takeovers(edit editor: Client) {
+  urls = List.filled_by(referrers_per_address, i => "https://other.org/{i}").join(" ")
+  _ = editor.send("OPEN The takeovers")
+  for page in 0..takeover_count {
+    _ = editor.send("PUT /new/{page} Page {page}")
+    _ = editor.send("FORMER /old/{page} GONE")
+    _ = editor.send("REFERRERS /old/{page} {urls}")
+    _ = editor.send("MOVE /new/{page} /old/{page} TAKEOVER")
+  }
+}
+
 fn main() {
   port = settings.port("PORT") else panic("PORT isn't set")
   server = start_server(port)
@@ -83,16 +101,19 @@ fn main() {
   var editor = sign_in(port)
   _ = editor.send("OPEN The merger")
   check_count(editor.send("MOVE /astro/* /physics/sky/*"), "move", page_count)
-  published =
-    editor.send(editor.send("REVIEW").last()?.cut_text("; send ").1 else panic("not ready"))
+  published = editor.publish()
   check_count(published, "rewrite", page_count * links_per_page)
   check_count(published, "redirect", page_count)
+
+  stage_takeovers(edit editor)
+  check_count(editor.publish(), "divert", takeover_count * referrers_per_address)
 
   _ = exec.stop(server, :kill, 10s)
   restarted = start_server(port)
   editor = sign_in(port)
-  check_count(editor.send("REDIRECTS"), "redirect", page_count)
+  check_count(editor.send("REDIRECTS"), "redirect", page_count + takeover_count)
   check_count(editor.send("REPORT 1"), "rewrite", page_count * links_per_page)
+  check_count(editor.send("REPORT 2"), "divert", takeover_count * referrers_per_address)
   check_count(editor.send("SHOW /physics/sky/0"), "from", links_per_page)
   if exec.stop(restarted, :term, 20s) is not :exited(0) { panic("the server didn't stop cleanly") }
 }

@@ -1,6 +1,7 @@
 # Notes
 
 ## Open questions
+- **Should `divert` lines count toward the 64 MB limit on a publication?** Taken as yes, as `break` lines do, since otherwise a ready change set's report could be too large to save. So one that diverts about 500,000 links of ordinary length, or fewer long ones, gets `too_large` and has to be split.
 - **Should a leftover retirement of a page that's already gone still show `break` lines?** Taken as yes, since a referrer that got `break` is to keep it, although a gone address that isn't taken over is otherwise to get no line. Such a review has a `not_live` problem and can't be published, and the lines go when the step is undone.
 
 ## Rules that must always hold

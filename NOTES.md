@@ -1,8 +1,9 @@
 # Notes
 
 ## Open questions
-- **Should `divert` lines count toward the 64 MB limit on a publication?** Taken as yes, as `break` lines do, since otherwise a ready change set's report could be too large to save. So one that diverts about 500,000 links of ordinary length, or fewer long ones, gets `too_large` and has to be split.
-- **Should a leftover retirement of a page that's already gone still show `break` lines?** Taken as yes, since a referrer that got `break` is to keep it, although a gone address that isn't taken over is otherwise to get no line. Such a review has a `not_live` problem and can't be published, and the lines go when the step is undone.
+- **Should every `contested` line put the address first?** The line has been `problem /x contested /rival is moving to /n too`, but the ticket's case 2 has `problem /x contested /n`. Taken as no: two moves to one destination keep the old line, and the address comes first when it's an alias for either move.
+- **What if two folders' pages would share an alias?** `/f/index.html` would be an alias of both `/f/` and `/f/index.html/`. Taken as a clash for each of them at `INDEX`, since an alias can lead to only one page.
+- **What if `/f/name` would be over 1,000 bytes?** Taken as not being an address, so the page has only its other alias. The alternative is to refuse such a page, and `INDEX` while there is one.
 
 ## Rules that must always hold
 1. Every former address leads to a live page in one hop, or is marked gone. No address is ever forgotten.
@@ -13,23 +14,32 @@
 6. Only a signed-in editor can see or change anything.
 7. A page that has taken in another is never retired by a step that was staged before it did.
 8. Every recorded link from another site that a publication sends to an unrelated page is listed in its review.
+9. A page's aliases always lead to it, and the redirect table never has a line for one.
+10. All that's promised of a page's address holds for its aliases: none is forgotten, none is silently taken over, and a link through one still reaches the same page or its chosen successor.
 
 ## Other rules
 - "Visitors' links" are every way that a visitor is known to reach a page: a link on a page that stays, a recorded link from another site, or a former address that redirects to it. A retired page with none of these is marked gone without a question.
 - Pages come from an inventory (address, title and links) that a crawler or an editor fills in. It holds no page bodies, so publishing lists the edits for the content system to make.
 - A move may take over an address if the editor says `TAKEOVER` for that one page, and the review shows it. The address then leads to the page that took it.
-- Addresses are case-sensitive, and `/a`, `/a/` and `/a/index.html` are three addresses. Record an alias with `FORMER`. Dot segments, repeated slashes and percent escapes don't make an address different.
+- Addresses are case-sensitive. Until `INDEX`, `/a`, `/a/` and `/a/index.html` are three unrelated addresses. Dot segments, repeated slashes and percent escapes don't make an address different, and nor do escapes in the index name.
+- At `INDEX`, a former address that redirects to the page whose alias it would be becomes that alias. Clashes are listed in order of page, and then of address. Open change sets stay open, under the new rules.
+- A former address `/f/` or `/f/name`, at `INDEX` or from a later `FORMER`, brings in whichever of the other two are still unknown, as former addresses just like it. Where those two forms disagree, `/f` follows `/f/`. An address that's brought in brings in no more.
+- `REFERRERS` takes an alias, and so does `FORMER` as its page. Elsewhere, naming a page by an alias gets `no_page`, except that `UNDO` still removes a step that was staged when that address was a page's own. `PUT` and `FORMER` get `taken` for an alias, and so does `PUT` of a new page whose aliases aren't free.
+- A move claims its destination and the aliases that the page will have there. Each counts as a destination for problems, staleness, and `takeover`, `catch`, `break` and `divert` lines. One `TAKEOVER` covers them all. A problem names the destination if that's at fault, or else the first alias that is. As for any step, `stale` is shown only if there's no other problem.
+- When a page moves, merges or retires, its aliases become former addresses just as its address does, except those that a move claims.
+- A link or a referrer to an alias is one to its page. Aliases alone raise no question. A link is left as it is if it will reach its page or successor at an alias, and one that has to be rewritten points at the page's own address.
 - An absolute link is the site's own if it's http or https, and it has the name and port of a `--host`. Case and a final dot don't matter, and no port, 80 and 443 all count as the same port. A page's `<base>` isn't known, so record such a page's links from the root.
 - `LINKS` refuses the whole list if it can't read one href. That includes one with a backslash, and one such as `12:30.html`, which has to be written `./12:30.html`. A space in an href has to be sent as `%20`.
-- A rewritten link keeps its style (absolute, from the root or relative), its query and its fragment. An affected link that went through a redirect is pointed straight at the page.
+- A rewritten link keeps its style (absolute, from the root or relative), its query and its fragment. An affected link that would still go through a redirect is pointed straight at the page.
 - A relative link to something that isn't in the inventory, such as a picture, is rewritten so that it still asks for the same address. Put a file in the inventory to have it move with its folder.
 - Links to a page that's retired with no successor are removed. So are links to a gone address that a move takes over.
 - When a page moves to a gone address, each of that address's referrers gets a `divert` line, which doesn't hold up publishing. Like a `break` line, it's shown even before the editor says `TAKEOVER`, and counts toward a publication's size. The two kinds are listed together, in order of address. A referrer whose address leads to a page until this publication can only get `break`.
-- A page needs `TAKEOVER` for any address that the console knows, even one that's being vacated in the same change set, except one that the page itself moved away from. An address from `FORMER` or a merged page doesn't count as its own. A wildcard can't take over, and nothing can take the address of a page that stays.
+- A leftover retirement of a page that's already gone still shows `break` lines, until it's undone.
+- A page needs `TAKEOVER` for any address that the console knows, even one that's being vacated in the same change set, except its own address, its aliases and those that it moved away from. An address from `FORMER` or a merged page doesn't count as its own. A wildcard can't take over, and nothing can take the address or an alias of a page that stays.
 - A former address can't be edited or given a new page directly. Move a page onto it with `TAKEOVER`.
-- A successor has to be a page that stays or moves. If it's merged or retired in the same change set, the editor has to choose again. It may be named by its new address, if no page is there now.
+- A successor has to be a page that stays or moves. If it's merged or retired in the same change set, the editor has to choose again. It may be named by its new address, if no page or alias is there now.
 - Staging a page again replaces its step. A wildcard skips pages that have a step, except that `RETIRE folder/*` also answers those with no successor yet, and never retires the successor.
-- A step is stale, and has to be staged again or undone, once another publication has moved, merged or retired a page at an address that it names, or moved one there.
+- A step is stale, and has to be staged again or undone, once another publication has moved, merged or retired a page at an address that it names or claims, or moved one there. A page is at its aliases too.
 - A page takes in another when a publication merges a page into it, or retires one with it as the successor. That makes any retirement that's already staged for it stale, whether that has a successor, `GONE` or no answer. Its move or merge stays good, and so does a step that has it as the successor. Publications from before the console kept this record don't count.
 - A review's code is good for as long as the review would read the same.
 - Every editor can work in, publish or discard any change set. An open one is kept across connections and restarts.

@@ -36,3 +36,20 @@ pub fn of_path(path: Str) -> Address? {
 }
 
 pub fn is_folder(address: Str) -> Bool { address.ends_with("/") }
+
+// The file that a web server gives for a folder, such as index.html, spelled as in an address.
+pub type IndexName = Text where not it.is_empty() and not it.has('/')
+
+pub fn parse_index_name(text: Str) -> IndexName? {
+  if text.has('/') { return none }
+  IndexName.of((try parse("/{text}")).trim_prefix("/"))
+}
+
+// For /f/ or /f/name, the other two of /f, /f/ and /f/name, in order. The root has no /f, and
+// /f/name is left out if it's too long to be an address.
+pub fn aliases(page: Address, index_name: IndexName?) -> List<Address> {
+  name = index_name else return []
+  folder = page.strip_suffix("/") else page.strip_suffix("/{name}") else return []
+  forms: List<Text> = [folder, "{folder}/", "{folder}/{name}"]
+  forms.filter_map(form => Address.of(form)).filter(form => form != page)
+}

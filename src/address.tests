@@ -49,3 +49,45 @@ test "a name is the same address whichever of its characters are escaped" (
     and of_path("/{name}") == some(address)
     and address.percent_decode() == some("/{name}")
 }
+
+test "an index name is one file name, with one spelling" {
+  expect parse_index_name(each("index.html", "%69ndex%2Ehtml")) == some("index.html")
+  expect parse_index_name("ä.html") == some("%C3%A4.html")
+  for text in [
+    "",
+    "a/b",
+    "/a",
+    "a/",
+    "./a",
+    ".",
+    "..",
+    "%2e",
+    "a?b",
+    "a#b",
+    "*",
+    "a".repeat(1_000),
+  ] {
+    expect parse_index_name(text) is none
+  }
+}
+
+test "a folder's page has the other two of its three addresses as aliases" {
+  for (page, expected) in [
+    ("/f/", "/f /f/index.html"),
+    ("/e/f/index.html", "/e/f /e/f/"),
+    ("/", "/index.html"),
+    ("/index.html", "/"),
+    ("/f", ""),
+    ("/f/my-index.html", ""),
+    ("/f/Index.html", ""),
+    ("/f/index.html/", "/f/index.html /f/index.html/index.html"),
+  ] {
+    expect aliases(Address(page), "index.html").join(" ") == expected
+    expect aliases(Address(page), none).is_empty()
+  }
+}
+
+test "what's too long to be an address isn't an alias" {
+  expect aliases(Address("/{"f".repeat(988)}/"), "index.html").size == 2
+  expect aliases(Address("/{"f".repeat(989)}/"), "index.html") == [Address("/{"f".repeat(989)}")]
+}

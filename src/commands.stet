@@ -85,6 +85,10 @@ pub fn run(edit state: State, edit session: Session, command: Command, now: Mome
       state.directory.add_former(address, successor)
       reply.ok("saved {address}")
     }
+    :index(name) => {
+      state.directory.set_index_name(name)
+      reply.ok("saved {name}")
+    }
     :open(title) => {
       id = state.change_sets.add(ChangeSet { title, opened_by: session.editor })
       session.selected = id

@@ -1,8 +1,10 @@
 // A console with no network and no disk, for the tests of the commands.
 import server/saved_state
+import ./clashes { Clashes }
 import ./commands
 import ./protocol
 import ./queries
+import ./rejection { Rejection }
 import ./reply
 import ./review { Review }
 import ./session { Session }
@@ -20,6 +22,18 @@ pub fn console_after(script: Str) -> TestConsole {
   console
 }
 
+// A small site whose folders' pages have aliases, after the script.
+pub fn indexed_site(script: Str = "") -> TestConsole {
+  console_after("""
+    PUT /astro/ Astronomy
+    PUT /astro/staff Staff
+    PUT /physics/ Physics
+    PUT /x X
+    INDEX index.html
+    {script}
+    """)
+}
+
 pub fn TestConsole.run(edit self, script: Str) {
   for line in script.lines() {
     expect @send(line).lines().last() is some(last) and last.starts_with("OK")
@@ -28,7 +42,14 @@ pub fn TestConsole.run(edit self, script: Str) {
 
 // Returns the reply, without its final line break.
 pub fn TestConsole.send(edit self, line: Str) -> Text {
-  (@respond(line) catch reason { reply.rejected(reason) }).trim_end()
+  response = @respond(line) catch refusal {
+    match refusal {
+      Rejection(reason) => reply.rejected(reason)
+      Clashes(clashes) => reply.clashed(clashes)
+    }
+  }
+
+  response.trim_end()
 }
 
 // Reviews the change set, which has to be ready, and returns the line that publishes it.

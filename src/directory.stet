@@ -1,6 +1,7 @@
 // Every address that the site has ever had, and what a visitor finds there.
 import server/store
-import ./address { Address }
+import ./address { Address, IndexName, aliases }
+import ./clashes { Clashes }
 import ./plan { Plan, Step }
 import ./rejection { Rejection }
 
@@ -13,24 +14,30 @@ pub type Entry =
   | moved(to: Address)     // The page that was here is now there.
   | replaced(by: Address)  // Another page stands in for the one that was here.
   | gone
+  | alias(of: Address)  // The web server gives that page here too.
 
 pub fn Entry.redirect(self) -> Address? {
   match self {
     :moved(page) | :replaced(page) => page
-    :live(_) | :gone => none
+    :live(_) | :alias(_) | :gone => none
   }
 }
 
-pub data EntryIndexes { redirect: store.Index<Address> }
+// Whether the address belongs in the redirect table.
+pub fn Entry.is_former(self) -> Bool { self is :moved(_) | :replaced(_) | :gone }
+
+pub data EntryIndexes { redirect: store.Index<Address>, alias: store.Index<Address> }
 
 pub EntryIndexes is store.Indexes<Address, Entry> {
   fn add_keys(edit self, _address: Address, entry: Entry) {
     if entry.redirect() is some(page) { @redirect.add(page) }
+    if entry is :alias(page) { @alias.add(page) }
   }
 }
 
 pub type Directory {
   pub readonly entries: store.Table<Address, Entry, store.InMemory, EntryIndexes> = store.Table(),
+  pub readonly index_name: IndexName? = none,  // No page has aliases until it's set.
 }
 
 pub Directory is store.Tables
@@ -60,8 +67,22 @@ pub fn Directory.is_live(self, address: Address) -> Bool { @entries.get(address)
 
 // The page that a visitor to this address ends up on.
 pub fn Directory.page_at(self, address: Address) -> Address? {
-  entry = try @entries.get(address)
-  if entry is :live(_) { address } else { entry.redirect() }
+  match try @entries.get(address) {
+    :live(_) => address
+    :alias(page) | :moved(page) | :replaced(page) => page
+    :gone => none
+  }
+}
+
+pub spec fn Directory.is_alias(self, address: Address, page: Address) -> Bool {
+  @entries.row(address) is some(:alias(of)) and of == page
+}
+
+// A page's aliases, in order.
+pub fn Directory.aliases_of(self, page: Address) -> List<Address> {
+  claim every address: Address { result.has(address) == @is_alias(address, page) }
+
+  @entries.all_with_key(it => it.alias, page).keys()
 }
 
 pub spec fn Directory.redirects(self, address: Address, page: Address) -> Bool {
@@ -95,8 +116,16 @@ pub fn Directory.put_page(edit self, address: Address, title: Title) {
   claim if succeeds { (old @entries).row(address) is none | some(:live(_)) }
   claim @entries.differs_only_at(old @entries, address)
 
-  if not @is_live(address) { @check_can_add(address) }
+  if not @is_live(address) {
+    if @entries.has(address) or aliases(address, @index_name).any(alias => @entries.has(alias)) {
+      fail Rejection.taken
+    }
+
+    @add_aliases(address)
+  }
+
   @entries.put(address, :live(title))
+  @check_size()
 }
 
 // Records an address from a reorganization that was made without the console. `successor` may
@@ -114,6 +143,29 @@ pub fn Directory.add_former(edit self, address: Address, successor: Address?) {
 fn Directory.check_can_add(self, address: Address) {
   if @entries.has(address) { fail Rejection.taken }
   if @entries.size() >= max_addresses { fail Rejection.full }
+}
+
+// Gives every page its aliases, for good.
+pub fn Directory.set_index_name(edit self, name: IndexName) {
+  if @index_name == some(name) { return }
+  if @index_name is not none { fail Rejection.other_index }
+
+  pages = @entries.all().keys().filter(address => @is_live(address))
+  all = clashes.find(self, pages, name)
+  if not all.is_empty() { fail Clashes { all } }
+
+  @index_name = name
+  for page in pages { @add_aliases(page) }
+
+  @check_size()
+}
+
+fn Directory.add_aliases(edit self, page: Address) {
+  for alias in aliases(page, @index_name) { @entries.put(alias, :alias(page)) }
+}
+
+fn Directory.check_size(self) {
+  if @entries.size() > max_addresses { fail Rejection.full }
 }
 
 // ## Reorganizing
@@ -164,7 +216,7 @@ pub fn Entry.after(self, plan: Plan, address: Address) -> Entry {
 pub spec fn Directory.leads_to(self, address: Address) -> Address? {
   match @entries.row(address) {
     some(:live(_)) => address
-    some(:moved(page) | :replaced(page)) => page
+    some(:alias(page) | :moved(page) | :replaced(page)) => page
     some(:gone) | none => none
   }
 }

@@ -42,6 +42,21 @@ test "a confirmed page survives a power failure" {
   })
 }
 
+test "INDEX saves nothing while there's a clash, and is for good once it's confirmed" {
+  with_server(() => {
+    run_script("ann", "PUT /a/ A\nPUT /a/index.htm B")
+    expect send("ann", "INDEX index.htm")
+      .starts_with("clash /a/ /a/index.htm\nclash /a/index.htm /a/\nERR clash ")
+    expect send("ann", "INDEX index.html") == "OK saved index.html"
+    power_loss()
+    start([])
+
+    sign_in("bob")
+    expect send("bob", "INDEX index.htm").starts_with("ERR taken ")
+    expect send("bob", "FIND /a") == "alias /a /a/\nOK found"
+  })
+}
+
 test "a write that can't be saved says so, and isn't visible" {
   with_server(() => {
     set_disk_fault(:full)

@@ -1,5 +1,5 @@
 // Parses a line into a request.
-import ./address { Address }
+import ./address { Address, IndexName }
 import ./change_sets { ChangeId }
 import ./directory { Title }
 import ./plan { Successor }
@@ -22,6 +22,7 @@ pub type Command =
   | links(page: Address, hrefs: List<Text>)
   | referrers(address: Address, urls: List<Text>)
   | former(address: Address, successor: Address?)
+  | index(name: IndexName)
   | open(title: Title)
   | resume(ChangeId)
   | discard
@@ -38,6 +39,7 @@ table Verb  | arguments: Str              | purpose: Str {
   links     | "page [href ...]"           | "replace the links on a page"
   referrers | "address [url ...]"         | "replace the other sites' pages that link to an address"
   former    | "address page|GONE"         | "record a redirect from before the console"
+  index     | "name"                      | "give the site's index file name, for good"
   changes   | ""                          | "list the change sets"
   open      | "title"                     | "open a change set, and work in it"
   resume    | "number"                    | "work in a change set that's open"
@@ -110,6 +112,8 @@ fn parse_words(words: [Str]) -> Request {
     (:referrers, [to, ..]) => :command(:referrers(parse_address(to), owned(words[2..])))
     (:former, [former, successor]) =>
       :command(:former(parse_address(former), parse_successor(successor)))
+    (:index, [name]) =>
+      :command(:index(address.parse_index_name(name) else fail Rejection.bad_index))
     (:changes, []) => :query(:changes)
     (:open, [_, ..]) => :command(:open(parse_title(words[1..])))
     (:resume, [number]) => :command(:resume(parse_change_id(number)))

@@ -49,6 +49,10 @@ fn tree(state: State, folder: Address) -> Text {
 fn show(state: State, page: Address, hosts: [Host]) -> Text {
   some(:live(title)) = state.directory.entries.get(page) else fail Rejection.no_page
   var lines: List<Text> = [reply.entry_line(page, :live(title))]
+  for alias in state.directory.aliases_of(page) {
+    lines.push(reply.entry_line(alias, :alias(page)))
+  }
+
   for link in state.links.on_page(page) {
     lines.push("link {link.href} {outcome(state, link, hosts)}")
   }
@@ -68,6 +72,7 @@ fn outcome(state: State, link: Link, hosts: [Host]) -> Text {
   target = link.target(hosts) else return "outside"
   match state.directory.entries.get(target) {
     some(:live(_)) => "reaches {target}"
+    some(:alias(page)) => "reaches {page}"
     some(:moved(page) | :replaced(page)) => "redirects {page}"
     some(:gone) => "gone {target}"
     none => "unknown {target}"

@@ -1,4 +1,4 @@
-import ./console { console_after }
+import ./console { console_after, indexed_site }
 
 test "TREE lists one level, and counts the pages in each folder" {
   var console = console_after("""
@@ -132,4 +132,38 @@ test "the site may have half a million referrers" {
 
   console.run("REFERRERS /a {urls.join(" ")}")
   expect console.rejection("REFERRERS /a {urls.join(" ")} //x/more") == "full"
+}
+
+test "INDEX gives each folder's page its aliases, and so does PUT from then on" {
+  var console = indexed_site("PUT /index.html Home\nPUT /astro/ Stars")
+  expect console.send("FIND /astro") == "alias /astro /astro/\nOK found"
+  expect console.send("SHOW /astro/") == """
+    page /astro/ Stars
+    alias /astro /astro/
+    alias /astro/index.html /astro/
+    OK found
+    """
+  expect console.send("SHOW /index.html") == "page /index.html Home\nalias / /index.html\nOK found"
+  expect console.send("SHOW /x") == "page /x X\nOK found"
+  expect console.send("TREE /physics/") == "page /physics/ Physics\nOK 1 page"
+  expect console.send("REDIRECTS") == "OK 0 former addresses"
+}
+
+test "the index name is given once" {
+  var console = indexed_site()
+  expect console.send("INDEX %69ndex.html") == "OK saved index.html"
+  expect console.rejection("INDEX default.htm") == "taken"
+  expect console.rejection("INDEX a/b") == "bad_address"
+  expect console.send("FIND /astro/default.htm") == "OK /astro/default.htm was never used"
+}
+
+test "the inventory never reuses an alias, and only REFERRERS and FORMER take one for its page" {
+  var console = indexed_site("FORMER /closed GONE")
+  for line in ["PUT /astro T", "PUT /x/ T", "PUT /closed/ T", "FORMER /astro/index.html GONE"] {
+    expect console.rejection(line) == "taken"
+  }
+
+  expect console.rejection(each("SHOW /astro", "LINKS /astro x")) == "no_page"
+  console.run("REFERRERS /astro https://other.org/a\nFORMER /stars /astro")
+  expect console.send("FIND /stars") == "redirect /stars /astro/\nOK found"
 }

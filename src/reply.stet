@@ -1,6 +1,7 @@
 // A reply is any number of lines of data, and then one line that begins with OK or ERR. A line of
 // data begins with a lower-case word, so it can't be taken for the last line.
 import ./address { Address }
+import ./clashes { Clashes }
 import ./directory { Directory, Entry }
 import ./plan { Step }
 import ./rejection { Rejection }
@@ -16,7 +17,14 @@ pub fn ok(summary: Str, lines: [Text] = []) -> Text {
   reply + "OK {summary}\n"
 }
 
-pub fn rejected(reason: Rejection) -> Text { "ERR {reason.name} {reason.explanation}\n" }
+pub fn rejected(reason: Rejection) -> Text { "ERR {reason.word()} {reason.explanation}\n" }
+
+pub fn clashed(clashes: Clashes) -> Text {
+  var reply = ""
+  for clash in clashes.all { reply.add("clash {clash.page} {clash.address}\n") }
+
+  reply + "ERR clash those pages can't have those aliases; move or merge pages first\n"
+}
 
 // The line for an address. A former address's is its line in the redirect table.
 pub fn entry_line(address: Address, entry: Entry) -> Text {
@@ -24,6 +32,7 @@ pub fn entry_line(address: Address, entry: Entry) -> Text {
     :live(title) => "page {address} {title}"
     :moved(page) | :replaced(page) => "redirect {address} {page}"
     :gone => "gone {address}"
+    :alias(page) => "alias {address} {page}"
   }
 }
 
@@ -34,7 +43,7 @@ pub fn takeover_line(address: Address, entry: Entry) -> Text {
 pub fn redirect_table(directory: Directory) -> List<Text> {
   // The table has a line for each former address, and no other lines.
   claim every address: Address {
-    if directory.entries.row(address) is some(entry) and entry is not :live(_) {
+    if directory.entries.row(address) is some(entry) and entry is :moved(_) | :replaced(_) | :gone {
       result.has(entry_line(address, entry))
     }
   }
@@ -42,7 +51,7 @@ pub fn redirect_table(directory: Directory) -> List<Text> {
   claim every line in result {
     any address: Address {
       directory.entries.row(address) is some(entry)
-        and entry is not :live(_)
+        and entry is :moved(_) | :replaced(_) | :gone
         and line == entry_line(address, entry)
     }
   }
@@ -50,7 +59,7 @@ pub fn redirect_table(directory: Directory) -> List<Text> {
   var lines = List<Text>()
   for row in directory.entries.all() {
     entry = row.value()
-    if entry is not :live(_) { lines.push(entry_line(row.key(), entry)) }
+    if entry.is_former() { lines.push(entry_line(row.key(), entry)) }
   }
 
   lines

@@ -8,10 +8,12 @@ import server/config
 import server/listener
 import server/rules
 import server/saved_state
+import ./clashes { Clashes }
 import ./commands
 import ./href { Host }
 import ./protocol { Command, Query }
 import ./queries
+import ./rejection { Rejection }
 import ./reply
 import ./session { Session }
 import ./state { database }
@@ -113,9 +115,14 @@ fn save(edit session: Session, command: Command) -> Text {
     claim after commands.run(_, _, _, _) failed _ { saved_state.Tx.rollback called }
 
     var draft = copy session
-    accepted = commands.run(edit state, edit draft, command, tx.now) catch reason {
+    accepted = commands.run(edit state, edit draft, command, tx.now) catch refusal {
       tx.rollback()
-      return (reply.rejected(reason), copy session)
+      explanation = match refusal {
+        Rejection(reason) => reply.rejected(reason)
+        Clashes(clashes) => reply.clashed(clashes)
+      }
+
+      return (explanation, copy session)
     }
 
     (accepted, draft)

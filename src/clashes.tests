@@ -44,7 +44,12 @@ test "two pages in one folder clash with each other, until one is merged" {
   _ = console.publish("MERGE /astro/index.html /astro/")
   expect console.send("INDEX index.html") == "OK saved index.html"
   expect console.send("FIND /astro/index.html") == "alias /astro/index.html /astro/\nOK found"
-  expect console.send("REDIRECTS") == "redirect /old/ /x\nOK 1 former address"
+  expect console.send("REDIRECTS") == """
+    redirect /old /x
+    redirect /old/ /x
+    redirect /old/index.html /x
+    OK 3 former addresses
+    """
 }
 
 test "two folders' pages can't share an alias" {

@@ -137,7 +137,10 @@ pub fn Directory.add_former(edit self, address: Address, successor: Address?) {
   @check_can_add(address)
   if successor is some(unknown) and not @entries.has(unknown) { fail Rejection.no_page }
   page = if successor is some(known) { @page_at(known) } else { none }
-  @entries.put(address, if page is some(live) { :replaced(live) } else { :gone })
+  entry: Entry = if page is some(live) { :replaced(live) } else { :gone }
+  @entries.put(address, entry)
+  @bring_in_aliases(address, entry)
+  @check_size()
 }
 
 fn Directory.check_can_add(self, address: Address) {
@@ -157,11 +160,24 @@ pub fn Directory.set_index_name(edit self, name: IndexName) {
   @index_name = name
   for page in pages { @add_aliases(page) }
 
+  // These are in order, so /f/ brings in /f before /f/name can.
+  for (address, entry) in @entries.all().to_list() {
+    if entry.is_former() { @bring_in_aliases(address, entry) }
+  }
+
   @check_size()
 }
 
 fn Directory.add_aliases(edit self, page: Address) {
   for alias in aliases(page, @index_name) { @entries.put(alias, :alias(page)) }
+}
+
+// The page that was once at a former address had aliases too. Those that are unknown share its
+// fate.
+fn Directory.bring_in_aliases(edit self, former: Address, entry: Entry) {
+  for address in aliases(former, @index_name) {
+    if not @entries.has(address) { @entries.put(address, entry) }
+  }
 }
 
 fn Directory.check_size(self) {

@@ -1,5 +1,5 @@
 import server/saved_state
-import ./console { console_after }
+import ./console { console_after, TestConsole }
 import ./reply
 import ./state { State }
 
@@ -84,6 +84,30 @@ test "a step that would lose a page or a visitor is a conflict" {
   expect last_conflict([("/b", :merge("/was-a"))]) == :no_successor("/was-a")
   expect last_conflict([("/a", :merge("/b")), ("/b", :merge("/a"))]) == :successor_leaves("/a")
   expect last_conflict([("/a", :retire(:page("/a")))]) == :successor_leaves("/a")
+}
+
+// A site with room for this many more addresses.
+fn nearly_full(script: Str, room: Int) -> TestConsole {
+  var console = console_after(script)
+  for page in console.state.directory.entries.size()..500_000 - room {
+    console.state.directory.entries.put(Address("/p/{page}"), :live("Page"))
+  }
+
+  console
+}
+
+test "aliases, and the addresses that a former one brings in, count toward the limit" {
+  set_time_limit(120s)
+  var console = nearly_full("PUT /a/ A\nFORMER /old/ GONE", 4)
+  var fuller = copy console
+  fuller.run("PUT /b B")
+  expect fuller.rejection("INDEX index.html") == "full"
+  console.run("INDEX index.html")
+  expect console.rejection("PUT /b B") == "full"
+
+  console = nearly_full("INDEX index.html", 2)
+  expect console.rejection("PUT /b/ B") == "full" and console.rejection("FORMER /b/ GONE") == "full"
+  console.run("PUT / Home")
 }
 
 test "a review foresees that the site has no room for the new addresses" {

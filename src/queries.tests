@@ -167,3 +167,33 @@ test "the inventory never reuses an alias, and only REFERRERS and FORMER take on
   console.run("REFERRERS /astro https://other.org/a\nFORMER /stars /astro")
   expect console.send("FIND /stars") == "redirect /stars /astro/\nOK found"
 }
+
+test "a former folder address brings in the other two, at INDEX or afterwards" {
+  formers = "FORMER /a/ /x\nFORMER /b/index.html GONE\nFORMER /c /x\nFORMER /x/ /x"
+  var console =
+    console_after("PUT /x X\n" + each("{formers}\nINDEX index.html", "INDEX index.html\n{formers}"))
+  expect console.send("REDIRECTS") == """
+    redirect /a /x
+    redirect /a/ /x
+    redirect /a/index.html /x
+    gone /b
+    gone /b/
+    gone /b/index.html
+    redirect /c /x
+    redirect /x/ /x
+    redirect /x/index.html /x
+    OK 9 former addresses
+    """
+}
+
+test "where a folder's two former addresses disagree, /f follows /f/" {
+  var console =
+    console_after("PUT /x X\nFORMER /f/index.html GONE\nFORMER /f/ /x\nINDEX index.html")
+  expect console.send("REDIRECTS")
+    == "redirect /f /x\nredirect /f/ /x\ngone /f/index.html\nOK 3 former addresses"
+}
+
+test "FORMER can name its page by an alias, and what it brings in redirects to the page itself" {
+  expect indexed_site("FORMER /stars/index.html /astro").state.directory.former_addresses("/astro/")
+    == ["/stars", "/stars/", "/stars/index.html"]
+}

@@ -1,6 +1,6 @@
 // The change sets in which editors stage their steps. Staging changes nothing on the site.
 import server/store
-import ./address { Address }
+import ./address { Address, IndexName, aliases }
 import ./directory { Title }
 import ./plan { Plan, Step }
 import ./rejection { Rejection }
@@ -28,7 +28,8 @@ pub type ChangeSets {
   pub readonly published: store.Table<ChangeId, Publication> = store.Table(),
   reports: store.Table<(ChangeId, Int), ReportPart> = store.Table(),
 
-  // For each address that a page has left or moved to, the count of publications just afterwards.
+  // For each address that a page has left or moved to, aliases included, the count of publications
+  // just afterwards.
   changed_hands: store.Table<Address, Int> = store.Table(),
 
   // The same count, for each address whose page has taken in one that was merged or retired.
@@ -73,8 +74,9 @@ pub spec fn ChangeSets.has_no_new_steps(self, earlier: ChangeSets) -> Bool {
 }
 
 // The steps are in order of address.
-pub fn ChangeSets.plan(self, id: ChangeId) -> Plan {
+pub fn ChangeSets.plan(self, id: ChangeId, index_name: IndexName?) -> Plan {
   claim succeeds == @open.has(id)
+  claim if succeeds { result.index_name == index_name }
   claim if succeeds {
     every page: Address { result.steps.get(page) == @step(id, page) }
   }
@@ -93,7 +95,7 @@ pub fn ChangeSets.plan(self, id: ChangeId) -> Plan {
     if @step(id, page) is not none { steps.has(page) }
   }
 
-  Plan(steps)
+  Plan(steps, index_name)
 }
 
 // Replaces any step that the page has already.
@@ -122,6 +124,7 @@ pub fn ChangeSets.unstage(edit self, id: ChangeId, page: Address) { @steps.remov
 pub fn ChangeSets.mark_published(
   edit self,
   id: ChangeId,
+  index_name: IndexName?,
   editor: Str,
   now: Moment,
   report: [Text],
@@ -133,9 +136,11 @@ pub fn ChangeSets.mark_published(
   change_set = @open.get(id) else fail Rejection.not_open
   @published.insert(id, Publication { title: change_set.title, published_by: editor, at: now })
   @save_report(id, report)
-  for page, step in @plan(id).steps {
-    @changed_hands.put(page, @published.size())
-    if step is :move(to, _) { @changed_hands.put(to, @published.size()) }
+  for page, step in @plan(id, index_name).steps {
+    for address in [page] + aliases(page, index_name) + step.claimed(index_name) {
+      @changed_hands.put(address, @published.size())
+    }
+
     if step.successor() is some(successor) { @took_in.put(successor, @published.size()) }
   }
 
@@ -162,8 +167,8 @@ fn ChangeSets.save_report(edit self, id: ChangeId, report: [Text]) {
 }
 
 // Whether, since a step was staged, the page that it retires has taken in another, or a page has
-// left or moved to an address that it names.
-pub spec fn ChangeSets.is_stale(self, id: ChangeId, page: Address) -> Bool {
+// left or moved to an address that it names or claims.
+pub spec fn ChangeSets.is_stale(self, id: ChangeId, page: Address, index_name: IndexName?) -> Bool {
   staged = @steps.row((id, page)) else return false
   if staged.step is :retire(_)
       and @took_in.row(page) is some(count)
@@ -172,7 +177,7 @@ pub spec fn ChangeSets.is_stale(self, id: ChangeId, page: Address) -> Bool {
   }
 
   any address: Address {
-    staged.step.names(page, address)
+    staged.step.names(page, address, index_name)
       and @changed_hands.row(address) is some(count)
       and count > staged.publication_count
   }
@@ -180,20 +185,23 @@ pub spec fn ChangeSets.is_stale(self, id: ChangeId, page: Address) -> Bool {
 
 // The address that makes a page's step stale. It may now name a page that the editor didn't mean,
 // or one that holds more than they meant to retire.
-pub fn ChangeSets.stale_address(self, id: ChangeId, page: Address) -> Address? {
-  claim (result is not none) == @is_stale(id, page)
+pub fn ChangeSets.stale_address(
+  self,
+  id: ChangeId,
+  page: Address,
+  index_name: IndexName?,
+) -> Address? {
+  claim (result is not none) == @is_stale(id, page, index_name)
 
   Staged { step, publication_count } = try @steps.get((id, page))
   if step is :retire(_) and @took_in.get(page) is some(count) and count > publication_count {
     return page
   }
 
-  for named in [some(page), step.destination(), step.successor()] {
-    if named is some(address)
-        and @changed_hands.get(address) is some(count)
-        and count > publication_count {
-      return address
-    }
+  var named = [page] + step.claimed(index_name)
+  if step.successor() is some(successor) { named.push(successor) }
+  for address in named {
+    if @changed_hands.get(address) is some(count) and count > publication_count { return address }
   }
 
   none

@@ -114,7 +114,7 @@ pub fn run(edit state: State, edit session: Session, command: Command, now: Mome
       id = session.change_id()
       steps = staging.stage(edit state, id, instruction)
       lines = steps.map(((page, step)) => reply.step_line(page, step))
-      problems = review.problems(state, id, state.change_sets.plan(id), steps.map(step => step.0))
+      problems = review.problems(state, id, state.plan(id), steps.map(step => step.0))
       reply.ok("staged {steps.size.with_noun("step", "steps")}", lines + problems)
     }
     :undo(pages) => {

@@ -23,6 +23,15 @@ pub fn Entry.redirect(self) -> Address? {
   }
 }
 
+// The page that a visitor ends up on, if this is the entry for their address.
+fn Entry.page(self, address: Address) -> Address? {
+  match self {
+    :live(_) => address
+    :alias(page) | :moved(page) | :replaced(page) => page
+    :gone => none
+  }
+}
+
 // Whether the address belongs in the redirect table.
 pub fn Entry.is_former(self) -> Bool { self is :moved(_) | :replaced(_) | :gone }
 
@@ -65,13 +74,13 @@ pub spec fn Directory.remembers(self, earlier: Directory) -> Bool {
 
 pub fn Directory.is_live(self, address: Address) -> Bool { @entries.get(address) is some(:live(_)) }
 
+pub fn Directory.is_an_alias(self, address: Address) -> Bool {
+  @entries.get(address) is some(:alias(_))
+}
+
 // The page that a visitor to this address ends up on.
 pub fn Directory.page_at(self, address: Address) -> Address? {
-  match try @entries.get(address) {
-    :live(_) => address
-    :alias(page) | :moved(page) | :replaced(page) => page
-    :gone => none
-  }
+  (try @entries.get(address)).page(address)
 }
 
 pub spec fn Directory.is_alias(self, address: Address, page: Address) -> Bool {
@@ -87,6 +96,15 @@ pub fn Directory.aliases_of(self, page: Address) -> List<Address> {
 
 pub spec fn Directory.redirects(self, address: Address, page: Address) -> Bool {
   @entries.row(address) is some(:moved(to) | :replaced(to)) and to == page
+}
+
+// A page's address and its aliases, in order.
+pub fn Directory.current_addresses(self, page: Address) -> List<Address> {
+  claim every address: Address {
+    result.has(address) == (address == page or @is_alias(address, page))
+  }
+
+  ([page] + @aliases_of(page)).sorted()
 }
 
 // The addresses that redirect to a page.
@@ -189,18 +207,17 @@ fn Directory.check_size(self) {
 // Why a page's step can't be carried out.
 pub type Conflict =
   | not_live
-  | occupied(to: Address)                   // A page that isn't leaving is there.
+  | occupied(to: Address)  // A page that isn't leaving is there.
   | contested(to: Address, rival: Address)  // Another page is moving there too.
-  | takeover(of: Address)                   // It's another page's, and no editor has agreed.
-  | no_successor(successor: Address)        // That isn't a live page.
-  | successor_leaves(successor: Address)    // That page is being merged or retired too.
+  | contested_alias(address: Address, rival: Address)  // It would be an alias for one of the two.
+  | takeover(of: Address)  // It's another page's, and no editor has agreed.
+  | no_successor(successor: Address)  // That isn't a live page.
+  | successor_leaves(successor: Address)  // That page is being merged or retired too.
 
 pub fn Directory.conflict(self, plan: Plan, page: Address, step: Step) -> Conflict? {
   if not @is_live(page) { return :not_live }
-  if step is :move(to, may_take_over) {
-    if @is_live(to) and not plan.steps.has(to) { return :occupied(to) }
-    if plan.arrivals.get(to) is some(rival) and rival != page { return :contested(to, rival) }
-    if @is_anothers(to, page) and not may_take_over { return :takeover(to) }
+  for address in step.claimed(plan.index_name) {
+    if @conflict_at(address, plan, page, step) is some(conflict) { return conflict }
   }
 
   if step.successor() is some(successor) {
@@ -211,19 +228,46 @@ pub fn Directory.conflict(self, plan: Plan, page: Address, step: Step) -> Confli
   none
 }
 
-// Whether an address is the current or former address of some page other than this one.
-pub fn Directory.is_anothers(self, address: Address, page: Address) -> Bool {
-  @entries.get(address) is some(entry) and entry != :moved(page)
+// Why a page's move can't have one of the addresses that it claims.
+fn Directory.conflict_at(
+  self,
+  address: Address,
+  plan: Plan,
+  page: Address,
+  step: Step,
+) -> Conflict? {
+  if @is_live(address) and not plan.steps.has(address) { return :occupied(address) }
+  if @entries.get(address) is some(:alias(owner)) and not plan.steps.has(owner) {
+    return :occupied(address)
+  }
+
+  if plan.arrivals.get(address) is some(rival) and rival != page {
+    is_shared_destination = [page, rival].all(mover => plan.home_of(mover) == some(address))
+    return if is_shared_destination {
+      :contested(address, rival)
+    } else {
+      :contested_alias(address, rival)
+    }
+  }
+
+  if @is_anothers(address, page) and step is not :move(_, true) { return :takeover(address) }
+  none
 }
 
-// No address is ever forgotten, so each move to a new one takes up room.
+// Whether an address is the address, an alias or a former address of some page other than this one.
+pub fn Directory.is_anothers(self, address: Address, page: Address) -> Bool {
+  entry = @entries.get(address) else return false
+  address != page and entry != :alias(page) and entry != :moved(page)
+}
+
+// No address is ever forgotten, so each new one that a move claims takes up room.
 pub fn Directory.has_room_for(self, plan: Plan) -> Bool {
   @entries.size() + plan.arrivals.count((to, _) => not @entries.has(to)) <= max_addresses
 }
 
-// What an address that no page moves to holds afterwards.
+// What an address that no move claims holds afterwards.
 pub fn Entry.after(self, plan: Plan, address: Address) -> Entry {
-  page = if self is :live(_) { address } else { @redirect() else return :gone }
+  page = @page(address) else return :gone
   step = plan.steps.get(page) else return self
   home = plan.home_of(page) else return :gone
   if step is :move(_, _) and self is not :replaced(_) { :moved(home) } else { :replaced(home) }
@@ -282,7 +326,7 @@ pub fn Directory.reorganize(edit self, plan: Plan) {
   // A review foretells the new redirects by `Entry.after`.
   claim if succeeds {
     every address: Address {
-      if @entries.row(address) is some(entry) and entry is not :live(_) {
+      if @entries.row(address) is some(entry) and entry.is_former() {
         not plan.arrivals.has(address)
           and (old @entries).row(address) is some(earlier)
           and entry == earlier.after(plan, address)
@@ -331,13 +375,19 @@ fn Directory.place_arrivals(edit self, plan: Plan, before: Directory) {
   claim every address: Address {
     @entries.row(address)
       == if plan.arrivals.get(address) is some(page) {
-        before.entries.row(page)
+        if plan.promised(page) is some(to) and to != address {
+          some(:alias(to))
+        } else {
+          before.entries.row(page)
+        }
       } else {
         (old @entries).row(address)
       }
   }
 
-  for to, page in plan.arrivals {
-    @entries.put(to, before.entries.get(page) else panic("a page that moves is live"))
+  for address, page in plan.arrivals {
+    to = plan.home_of(page) else panic("only a move claims an address")
+    entry = before.entries.get(page) else panic("a page that moves is live")
+    @entries.put(address, if address == to { entry } else { :alias(to) })
   }
 }

@@ -34,7 +34,7 @@ fn small_site() -> Directory {
   directory
 }
 
-fn plan_of(steps: List<(Address, Step)>) -> Plan { Plan(Map.of_pairs(steps)) }
+fn plan_of(steps: List<(Address, Step)>) -> Plan { Plan(Map.of_pairs(steps), none) }
 
 fn table_after(steps: List<(Address, Step)>) -> Text {
   var directory = small_site()
@@ -107,7 +107,11 @@ test "aliases, and the addresses that a former one brings in, count toward the l
 
   console = nearly_full("INDEX index.html", 2)
   expect console.rejection("PUT /b/ B") == "full" and console.rejection("FORMER /b/ GONE") == "full"
-  console.run("PUT / Home")
+  fuller = copy console
+  fuller.run("PUT / Home")
+  console.run("OPEN Renaming\nMOVE /p/0 /b/")
+  expect console.rejection("REVIEW") == "full"
+  expect console.publish("MOVE /p/0 /p/0/").ends_with("\nOK published change set 2")
 }
 
 test "a review foresees that the site has no room for the new addresses" {

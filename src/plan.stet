@@ -1,6 +1,6 @@
 // What a reorganization does to each page. Its steps all happen at once, so every page in them is
 // named by the address that it has beforehand.
-import ./address { Address }
+import ./address { Address, IndexName, aliases }
 
 pub type Successor = undecided | gone | page(Address)
 
@@ -18,30 +18,50 @@ pub fn Step.successor(self) -> Address? {
   if self is :merge(page) | :retire(:page(page)) { page } else { none }
 }
 
-// Whether an editor used this address in giving a page this step.
-pub spec fn Step.names(self, page: Address, address: Address) -> Bool {
+// A move claims its destination, and the aliases that its page will have there.
+pub spec fn Step.claims(self, address: Address, index_name: IndexName?) -> Bool {
+  self is :move(to, _) and (address == to or aliases(to, index_name).has(address))
+}
+
+// The destination comes first.
+pub fn Step.claimed(self, index_name: IndexName?) -> List<Address> {
+  claim every address: Address { result.has(address) == @claims(address, index_name) }
+
+  if self is :move(to, _) { [to] + aliases(to, index_name) } else { [] }
+}
+
+// Whether an editor used this address in giving a page this step, or the step claims it.
+pub spec fn Step.names(self, page: Address, address: Address, index_name: IndexName?) -> Bool {
   address == page
-    or (self is :move(other, _) | :merge(other) | :retire(:page(other)) and other == address)
+    or @claims(address, index_name)
+    or (self is :merge(other) | :retire(:page(other)) and other == address)
 }
 
 pub type Plan {
   pub readonly steps: Map<Address, Step>,
-  pub readonly arrivals: Map<Address, Address>,  // for each destination, a page that moves to it
+  pub readonly index_name: IndexName?,
+  pub readonly arrivals: Map<Address, Address>,  // for each claimed address, a page that claims it
 }
-  claim every to, page in @arrivals { @steps.get(page)?.destination() == some(to) }
+  claim every address, page in @arrivals {
+    @steps.get(page) is some(step) and step.claims(address, @index_name)
+  }
   claim every _, step in @steps {
-    if step is :move(to, _) { @arrivals.has(to) }
+    every address: Address {
+      if step.claims(address, @index_name) { @arrivals.has(address) }
+    }
   }
 
-pub fn Plan.new(take steps: Map<Address, Step>) -> Plan {
-  claim identical(result.steps, steps)
+pub fn Plan.new(take steps: Map<Address, Step>, index_name: IndexName?) -> Plan {
+  claim identical(result.steps, steps) and result.index_name == index_name
 
   var arrivals = Map<Address, Address>()
   for page, step in steps {
-    if step is :move(to, _) and not arrivals.has(to) { arrivals[to] = page }
+    for address in step.claimed(index_name) {
+      if not arrivals.has(address) { arrivals[address] = page }
+    }
   }
 
-  Plan { steps, arrivals }
+  Plan { steps, index_name, arrivals }
 }
 
 // Where a page's visitors belong afterwards, in the spec's words: at the same page or at its chosen
@@ -62,7 +82,7 @@ pub spec fn Plan.promised(self, page: Address) -> Address? {
 
 // Whether an editor has said that a move may take this address over.
 pub spec fn Plan.allows_takeover_of(self, address: Address) -> Bool {
-  any _, step in @steps { step is :move(to, true) and to == address }
+  any _, step in @steps { step is :move(_, true) and step.claims(address, @index_name) }
 }
 
 pub fn Plan.home_of(self, page: Address) -> Address? {

@@ -34,7 +34,9 @@ pub fn publish(edit state: State, session: Session, code: Str, now: Moment) -> R
   }
 
   claim if succeeds {
-    every page, _ in result.plan.steps { not was.change_sets.is_stale(result.id, page) }
+    every page, _ in result.plan.steps {
+      not was.change_sets.is_stale(result.id, page, was.directory.index_name)
+    }
   }
 
   // A retired page that anything still leads to has been given a successor or GONE.
@@ -82,7 +84,7 @@ pub fn publish(edit state: State, session: Session, code: Str, now: Moment) -> R
   claim if succeeds {
     every address: Address {
       if state.directory.entries.row(address) is some(entry)
-          and entry is not :live(_)
+          and entry.is_former()
           and was.directory.entries.row(address) != some(entry) {
         result.redirects.has(reply.entry_line(address, entry))
       }
@@ -135,7 +137,9 @@ pub fn publish(edit state: State, session: Session, code: Str, now: Moment) -> R
     }
   }
 
-  state.change_sets.mark_published(id, session.editor, now, reviewed.effects)
+  state.change_sets.mark_published(
+    id, reviewed.plan.index_name, session.editor, now, reviewed.effects,
+  )
   reviewed
 }
 

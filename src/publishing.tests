@@ -1,4 +1,4 @@
-import ./console { console_after, TestConsole }
+import ./console { console_after, indexed_site, TestConsole }
 import ./change_sets { ChangeId }
 
 fn small_site() -> TestConsole {
@@ -204,4 +204,65 @@ test "a code doesn't cover a diverted link that's recorded after the review" {
   line = console.approve()
   console.run("REFERRERS /old https://other.org/apply")
   expect console.rejection(line) == "changed"
+}
+
+test "a page's aliases become former addresses with it, except those that a move claims" {
+  (step, table_lines) = each(
+    (
+      "MOVE /astro/ /n/",
+      "redirect /astro /n/\nredirect /astro/ /n/\nredirect /astro/index.html /n/\n",
+    ),
+    (
+      "MERGE /astro/ /x",
+      "redirect /astro /x\nredirect /astro/ /x\nredirect /astro/index.html /x\n",
+    ),
+    ("RETIRE /astro/", "gone /astro\ngone /astro/\ngone /astro/index.html\n"),
+    ("MOVE /astro/ /astro", "redirect /astro/ /astro\nredirect /astro/index.html /astro\n"),
+    ("MOVE /astro/ /astro/index.html", ""),
+  )
+  var console = indexed_site("OPEN Tidying\n{step}")
+  line = console.approve()
+  expect console.send("REVIEW") == "{step.lower_ascii()}\n{table_lines}OK ready; send {line}"
+  expect console.send(line) == "{step.lower_ascii()}\n{table_lines}OK published change set 1"
+}
+
+test "a takeover of a gone address as an alias is listed, and takes it out of the table" {
+  var console = indexed_site("FORMER /n GONE\nREFERRERS /n https://other.org/a")
+  expect console.publish("MOVE /x /n/ TAKEOVER") == """
+    move /x /n/
+    takeover /n was gone /n
+    divert https://other.org/a /n
+    redirect /x /n/
+    OK published change set 1
+    """
+  expect console.send("FIND /n") == "alias /n /n/\nOK found"
+}
+
+test "a move is stale once an alias that it claims has changed hands" {
+  var console = indexed_site("FORMER /n GONE\nOPEN Slow\nMOVE /x /n/ TAKEOVER")
+  console.publish_elsewhere("MOVE /astro/staff /n TAKEOVER")
+  console.publish_elsewhere("MOVE /n /m")
+  expect console.send("REVIEW").contains("\nproblem /x stale another change set has altered /n;")
+}
+
+test "a move is stale once its destination has been another page's alias" {
+  var console = indexed_site("OPEN Slow\nMOVE /x /astro TAKEOVER")
+  console.publish_elsewhere("MOVE /astro/ /n/")
+  expect console.send("REVIEW")
+    .contains("\nproblem /x stale another change set has altered /astro;")
+}
+
+test "a step whose page's address has become an alias can still be undone" {
+  var console = indexed_site("OPEN Slow\nRETIRE /x")
+  console.publish_elsewhere("MOVE /x /x/")
+  expect console.send("REVIEW").starts_with("retire /x\nproblem /x not_live ")
+  expect console.send("UNDO /x") == "OK removed 1 step"
+}
+
+test "a change set that was open at INDEX is reviewed under the new rules" {
+  var console = with_staged("FORMER /n GONE\nMOVE /b /n/ TAKEOVER")
+  line = console.approve()
+  console.run("INDEX index.html")
+  expect console.rejection(line) == "blocked"
+  expect console.send("REVIEW").contains("\nproblem /b takeover /n ")
 }

@@ -45,7 +45,7 @@ pub fn Review.new(state: State, id: ChangeId, hosts: [Host]) -> Review {
     lists_redirects(result.redirects, state.directory, result.plan)
   }
 
-  plan = state.change_sets.plan(id)
+  plan = state.plan(id)
   if not state.directory.has_room_for(plan) { fail Rejection.full }
 
   var budget = Budget()
@@ -66,9 +66,10 @@ pub fn Review.new(state: State, id: ChangeId, hosts: [Host]) -> Review {
   }
 }
 
-// The plan has exactly the steps that are staged in the change set.
+// The plan has exactly the steps that are staged in the change set, and the site's index name.
 pub spec fn Review.is_of(self, state: State) -> Bool {
-  every page: Address { @plan.steps.get(page) == state.change_sets.step(@id, page) }
+  @plan.index_name == state.directory.index_name
+    and every page: Address { @plan.steps.get(page) == state.change_sets.step(@id, page) }
 }
 
 pub fn Review.is_ready(self) -> Bool {
@@ -134,10 +135,14 @@ pub spec fn tells_of(line: Str, relink: Relink) -> Bool {
 // Each step has its line, and so has each takeover, with what's at that address now.
 pub spec fn lists_steps(lines: [Text], directory: Directory, plan: Plan) -> Bool {
   every page, step in plan.steps {
-    lines.has(reply.step_line(page, step))
-      and if step is :move(to, true) and directory.entries.row(to) is some(entry) {
-        lines.has(reply.takeover_line(to, entry))
+    lines.has(reply.step_line(page, step)) and every address: Address {
+      if step is :move(_, true)
+          and step.claims(address, plan.index_name)
+          and directory.is_anothers(address, page)
+          and directory.entries.row(address) is some(entry) {
+        lines.has(reply.takeover_line(address, entry))
       }
+    }
   }
 }
 
@@ -148,8 +153,14 @@ fn page_lines(directory: Directory, plan: Plan) -> List<Text> {
   var lines = List<Text>()
   for page, step in plan.steps {
     lines.push(reply.step_line(page, step))
-    if step is :move(to, true) and directory.entries.get(to) is some(entry) {
-      lines.push(reply.takeover_line(to, entry))
+    if step is not :move(_, true) { continue }
+    for address in step.claimed(plan.index_name) {
+      entry = directory.entries.get(address) else continue
+
+      // On a site with aliases, some of what a move claims may be its page's own.
+      if plan.index_name is none or directory.is_anothers(address, page) {
+        lines.push(reply.takeover_line(address, entry))
+      }
     }
   }
 
@@ -176,7 +187,7 @@ fn lines_for_link(directory: Directory, plan: Plan, relink: Relink, hosts: [Host
   var lines = List<Text>()
   if written != link.href { lines.push("rewrite {link.page} {link.href} {written}") }
 
-  // The link leads to no known page now, and a page is moving to its address.
+  // The link leads to no known page now, and a move claims its address.
   if link.target(hosts) is some(target)
       and plan.arrivals.has(target)
       and not directory.entries.has(target) {
@@ -213,17 +224,20 @@ fn referrer_lines(state: State, plan: Plan, edit budget: Budget) -> List<Text> {
 fn lost_addresses(directory: Directory, plan: Plan) -> Set<Address> {
   var lost = Set<Address>()
   for page, step in plan.steps {
-    if plan.home_of(page) is none { lost.extend([page] + directory.former_addresses(page)) }
-    if step is :move(to, _) and directory.is_anothers(to, page) {
-      holder = directory.page_at(to)
-      if holder is some(other) and plan.home_of(other) != some(to) { lost.add(to) }
+    if plan.home_of(page) is none {
+      lost.extend(directory.current_addresses(page) + directory.former_addresses(page))
+    }
+
+    for address in step.claimed(plan.index_name) {
+      holder = directory.page_at(address) else continue
+      if plan.home_of(holder) != step.destination() { lost.add(address) }
     }
   }
 
   lost
 }
 
-// Each address whose entry would change has its new line, unless a page is moving there.
+// Each address whose entry would change has its new line, unless a move claims it.
 pub spec fn lists_redirects(lines: [Text], directory: Directory, plan: Plan) -> Bool {
   every address: Address {
     if directory.leads_to(address) is some(page) and plan.steps.has(page) {
@@ -251,14 +265,16 @@ fn redirect_lines(directory: Directory, plan: Plan, edit budget: Budget) -> List
     }
 
     spec earlier = lines
-    addresses = [page] + directory.former_addresses(page)
+    addresses = directory.current_addresses(page) + directory.former_addresses(page)
     for at, address in addresses {
       invariant every line in earlier { lines.has(line) }
       invariant every done in addresses[..at] { foretells(lines, directory, plan, done) }
 
       if plan.arrivals.has(address) { continue }
       entry = directory.entries.get(address) else panic("no address is ever forgotten")
-      line = reply.entry_line(address, entry.after(plan, address))
+      after = entry.after(plan, address)
+      if after is :alias(_) { continue }  // A leftover step's page has become an alias.
+      line = reply.entry_line(address, after)
       budget.spend(line.size + page.size)
       lines.push(line)
     }
@@ -279,7 +295,8 @@ pub spec fn is_settled(state: State, id: ChangeId, plan: Plan, hosts: [Host]) ->
 
 pub spec fn has_problem(state: State, id: ChangeId, plan: Plan, page: Address) -> Bool {
   step = plan.steps.get(page) else return false
-  state.directory.conflict(plan, page, step) is not none or state.change_sets.is_stale(id, page)
+  state.directory.conflict(plan, page, step) is not none
+    or state.change_sets.is_stale(id, page, plan.index_name)
 }
 
 // Whether a former address, another site, or a link that outlasts the plan leads to a page.
@@ -309,7 +326,7 @@ fn problem(state: State, id: ChangeId, plan: Plan, page: Address) -> Text? {
     return "problem {page} {explain(conflict)}"
   }
 
-  stale = try state.change_sets.stale_address(id, page)
+  stale = try state.change_sets.stale_address(id, page, plan.index_name)
   "problem {page} stale another change set has altered {stale}; stage this again or UNDO it"
 }
 
@@ -318,6 +335,7 @@ fn explain(conflict: Conflict) -> Text {
     :not_live => "not_live it's no longer a page; UNDO this step"
     :occupied(to) => "occupied {to} is a page that stays; MERGE into it, or move or retire it"
     :contested(to, rival) => "contested {rival} is moving to {to} too"
+    :contested_alias(address, rival) => "contested {address} is claimed by the move of {rival} too"
     :takeover(to) => "takeover {to} is or was another page's address; MOVE with TAKEOVER to take it"
     :no_successor(successor) => "no_successor {successor} is no longer a page"
     :successor_leaves(successor) => "successor_leaves {successor} is being merged or retired too"

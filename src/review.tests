@@ -1,4 +1,4 @@
-import ./console { console_after, TestConsole }
+import ./console { console_after, indexed_site, TestConsole }
 
 // The review's lines that begin with this word.
 fn TestConsole.reviewed(edit self, word: Str) -> Text {
@@ -207,7 +207,7 @@ test "the links that retire with their pages count toward that size" {
 
 test "redirects and other sites' links count toward that size too" {
   state = console_after("PUT /a A\nREFERRERS /a https://news.org/\nOPEN Tidying\nRETIRE /a").state
-  plan = state.change_sets.plan(ChangeId(1))
+  plan = state.plan(ChangeId(1))
   var used_up = Budget()
   used_up.spend(budget.max_bytes - 200)  // This leaves room for one item, but none of its text.
   if each(true, false) {
@@ -237,4 +237,57 @@ test "a percent sign that begins no escape doesn't hide a link, or spoil one tha
   expect console.reviewed("ask").starts_with("ask /100%25-z%C3%BCrich has 1 link,")
   expect console.reviewed("rewrite")
     == "rewrite /shop/a 50%-off%20sale.pdf shop/50%25-off%20sale.pdf"
+}
+
+test "a move's problem names its destination if that's at fault, or else the first alias that is" {
+  (steps, problem) = each(
+    ("MOVE /x /physics/index.html TAKEOVER", "problem /x occupied /physics/index.html is "),
+    ("MOVE /astro/ /x/ TAKEOVER", "problem /astro/ occupied /x is "),
+    (
+      "MOVE /astro/ /n/\nMOVE /x /n",
+      "problem /x contested /n is claimed by the move of /astro/ too",
+    ),
+    (
+      "MOVE /astro/ /n\nMOVE /x /n/",
+      "problem /x contested /n is claimed by the move of /astro/ too",
+    ),
+    ("MOVE /astro/ /n/\nMOVE /x /n/", "problem /x contested /astro/ is moving to /n/ too"),
+    ("FORMER /n GONE\nMOVE /x /n/", "problem /x takeover /n is "),
+    ("FORMER /n/ GONE\nMOVE /x /n/index.html", "problem /x takeover /n/index.html is "),
+    ("FORMER /x/ GONE\nMOVE /astro/ /x/", "problem /astro/ takeover /x/ is "),
+    ("RETIRE /physics/\nMOVE /x /physics", "problem /x takeover /physics is "),
+  )
+  var console = indexed_site("OPEN Renaming\n{steps}")
+  expect console.reviewed("problem").lines() is [line] and line.starts_with(problem)
+}
+
+test "one TAKEOVER covers all that a move claims, and the review shows who loses each" {
+  var console = indexed_site("""
+    REFERRERS /physics https://other.org/a
+    REFERRERS /physics/index.html https://other.org/b
+    OPEN Renaming
+    MOVE /physics/ /n
+    MOVE /x /physics/ TAKEOVER
+    """)
+  expect console.send("REVIEW").starts_with("""
+    move /physics/ /n
+    move /x /physics/
+    takeover /physics/ was page /physics/ Physics
+    takeover /physics was alias /physics /physics/
+    takeover /physics/index.html was alias /physics/index.html /physics/
+    break https://other.org/a /physics
+    break https://other.org/b /physics/index.html
+    redirect /x /physics/
+    OK ready
+    """)
+
+  // They lose nothing if their page is merged into the one that takes its place.
+  console.run("MERGE /physics/ /x")
+  expect console.reviewed("break") == ""
+}
+
+test "a page's own address gets no takeover line, even if its move takes another's" {
+  var console = indexed_site("FORMER /x/ GONE\nOPEN Renaming\nMOVE /x /x/ TAKEOVER")
+  expect console.reviewed("takeover")
+    == "takeover /x/ was gone /x/\ntakeover /x/index.html was gone /x/index.html"
 }

@@ -45,7 +45,7 @@ pub fn stage(edit state: State, id: ChangeId, instruction: Instruction) -> List<
     stages_only(old state.change_sets, state.change_sets, id, instruction)
   }
 
-  steps = steps_for(state, state.change_sets.plan(id), instruction)
+  steps = steps_for(state, state.plan(id), instruction)
   if steps.is_empty() { fail Rejection.no_match }
   for (page, step) in steps {
     if not state.directory.is_live(page) { fail Rejection.no_page }
@@ -80,12 +80,16 @@ pub spec fn stages_only(
 pub fn undo(edit state: State, id: ChangeId, pages: Pages) -> Size {
   claim state.change_sets.has_no_new_steps(old state.change_sets)
 
-  matching = state.change_sets.plan(id).steps.keys().filter(page => match pages {
+  matching = state.plan(id).steps.keys().filter(page => match pages {
     :one(named) => page == named
     :under(folder) => page.starts_with(folder)
   })
 
-  if matching.is_empty() { fail Rejection.no_match }
+  if matching.is_empty() {
+    if pages is :one(named) and state.directory.is_an_alias(named) { fail Rejection.no_page }
+    fail Rejection.no_match
+  }
+
   for page in matching { state.change_sets.unstage(id, page) }
 
   matching.size
@@ -108,7 +112,9 @@ fn steps_for(state: State, plan: Plan, instruction: Instruction) -> List<(Addres
   match instruction {
     :move(page, to, may_take_over) => {
       // Agreeing to a takeover doesn't cover a page that only gets the address later.
-      [(page, :move(to, may_take_over and state.directory.is_anothers(to, page)))]
+      claimed = Step.move(to, false).claimed(plan.index_name)
+      is_taken = claimed.any(address => state.directory.is_anothers(address, page))
+      [(page, :move(to, may_take_over and is_taken))]
     }
     :move_folder(folder, to) => {
       var steps = List<(Address, Step)>()
@@ -137,8 +143,14 @@ fn steps_for(state: State, plan: Plan, instruction: Instruction) -> List<(Addres
   }
 }
 
-// An editor may name a successor by the address that it has now, or the one that it's moving to.
+// An editor may name a successor by the address that it has now, or the one that it's moving to,
+// but not by an alias.
 fn page_called(state: State, plan: Plan, name: Address) -> Address {
   if state.directory.is_live(name) { return name }
-  plan.arrivals.get(name) else fail Rejection.no_page
+  if state.directory.is_an_alias(name) { fail Rejection.no_page }
+  for page, step in plan.steps {
+    if step.destination() == some(name) { return page }
+  }
+
+  fail Rejection.no_page
 }

@@ -1,4 +1,4 @@
-import ./console { console_after, TestConsole }
+import ./console { console_after, indexed_site, TestConsole }
 
 fn with_change_set() -> TestConsole {
   console_after("""
@@ -83,4 +83,17 @@ test "a change set may have ten thousand steps" {
 
   console.run("MOVE /a/* /b/*\nRETIRE /a/0")
   expect console.rejection("RETIRE /other") == "full"
+}
+
+test "a step can't name a page by an alias, even one that it's about to have or to lose" {
+  var console =
+    indexed_site("OPEN Tidying\nMOVE /physics/ /n/\nMOVE /astro/staff /physics TAKEOVER")
+  for line in [
+    "MOVE /astro /y", "MERGE /astro /x", "MERGE /x /astro", "RETIRE /astro", "RETIRE /x /astro",
+    "UNDO /physics", "MERGE /x /n", "MERGE /x /physics",
+  ] {
+    expect console.rejection(line) == "no_page"
+  }
+
+  expect console.send("MERGE /x /n/") == "merge /x /physics/\nOK staged 1 step"
 }

@@ -1,9 +1,10 @@
 // The stored data, and the rules that every change to it has to follow.
 import server/saved_state
 import server/store
-import ./change_sets { ChangeSets }
+import ./change_sets { ChangeId, ChangeSets }
 import ./directory { Directory }
 import ./links { Links }
+import ./plan { Plan }
 
 pub type State {
   pub directory: Directory = Directory(),
@@ -12,6 +13,9 @@ pub type State {
 }
 
 pub State is store.Tables
+
+// What a change set would do to the site as it is now.
+pub fn State.plan(self, id: ChangeId) -> Plan { @change_sets.plan(id, @directory.index_name) }
 
 pub const database = saved_state.Database<State>.new()
 

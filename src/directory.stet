@@ -98,20 +98,22 @@ pub spec fn Directory.redirects(self, address: Address, page: Address) -> Bool {
   @entries.row(address) is some(:moved(to) | :replaced(to)) and to == page
 }
 
-// A page's address and its aliases, in order.
-pub fn Directory.current_addresses(self, page: Address) -> List<Address> {
-  claim every address: Address {
-    result.has(address) == (address == page or @is_alias(address, page))
-  }
-
-  ([page] + @aliases_of(page)).sorted()
-}
-
 // The addresses that redirect to a page.
 pub fn Directory.former_addresses(self, page: Address) -> List<Address> {
   claim every address: Address { result.has(address) == @redirects(address, page) }
 
   @entries.all_with_key(it => it.redirect, page).keys()
+}
+
+// All the addresses that lead to a page: its own and its aliases, and then its former ones.
+pub fn Directory.addresses_of(self, page: Address) -> List<Address> {
+  claim every address: Address { result.has(address) == @is_address_of(address, page) }
+
+  ([page] + @aliases_of(page)).sorted() + @former_addresses(page)
+}
+
+pub spec fn Directory.is_address_of(self, address: Address, page: Address) -> Bool {
+  address == page or @is_alias(address, page) or @redirects(address, page)
 }
 
 // The live pages in a folder and in all the folders below it, in order of address.

@@ -95,16 +95,16 @@ pub fn Links.referrers_of(self, address: Address) -> List<Referrer> {
   @referrers.all().under(address).keys().map(key => Referrer { address, url: key.1 })
 }
 
-// Whether a link names a page, or an address that redirects to it.
+// Whether a link names a page, an alias of it, or an address that redirects to it.
 pub spec fn Link.reaches(self, page: Address, directory: Directory, hosts: [Host]) -> Bool {
-  @target(hosts) is some(address) and (address == page or directory.redirects(address, page))
+  @target(hosts) is some(address) and directory.is_address_of(address, page)
 }
 
 pub spec fn Referrer.reaches(self, page: Address, directory: Directory) -> Bool {
-  @address == page or directory.redirects(@address, page)
+  directory.is_address_of(@address, page)
 }
 
-// This includes what reaches the page through a redirect.
+// This includes what reaches the page through an alias or a redirect.
 pub fn Links.inbound(self, page: Address, directory: Directory, hosts: [Host]) -> Inbound {
   claim every link in result.links { @has(link) and link.reaches(page, directory, hosts) }
   claim every link: Link {
@@ -125,12 +125,11 @@ pub fn Links.inbound(self, page: Address, directory: Directory, hosts: [Host]) -
     result.former_addresses.has(address) == directory.redirects(address, page)
   }
 
-  former_addresses = directory.former_addresses(page)
-  addresses = [page] + former_addresses
+  addresses = directory.addresses_of(page)
   Inbound {
     links: @to_any(addresses, hosts),
     referrers: @referrers_of_any(addresses),
-    former_addresses,
+    former_addresses: directory.former_addresses(page),
   }
 }
 

@@ -157,6 +157,43 @@ test "a retirement whose page has taken in another is still stale after a restar
   })
 }
 
+test "a department moves with its aliases, keeps them across a restart, and can move back" {
+  with_server(() => {
+    run_script(
+      "ann",
+      """
+        PUT /astro/ Astronomy
+        PUT /astro/staff Staff
+        PUT /physics/ Physics
+        PUT /x X
+        INDEX index.html
+        LINKS /astro/staff index.html
+        LINKS /physics/ /astro ../astro/index.html#top
+        OPEN Merger
+        MOVE /astro/* /physics/astro/*
+        """,
+    )
+    expect send("ann", publish_line(send("ann", "REVIEW"))) == """
+      move /astro/ /physics/astro/
+      move /astro/staff /physics/astro/staff
+      rewrite /physics/ ../astro/index.html#top astro/#top
+      rewrite /physics/ /astro /physics/astro/
+      redirect /astro /physics/astro/
+      redirect /astro/ /physics/astro/
+      redirect /astro/index.html /physics/astro/
+      redirect /astro/staff /physics/astro/staff
+      OK published change set 1
+      """
+    power_loss()
+    start([])
+
+    sign_in("bob")
+    expect send("bob", "FIND /physics/astro") == "alias /physics/astro /physics/astro/\nOK found"
+    run_script("bob", "OPEN Back\nMOVE /physics/astro/ /astro/")
+    expect send("bob", "REVIEW").contains("\nOK ready; ")
+  })
+}
+
 test "a rejected command leaves the change set as it was" {
   with_server(() => {
     run_script("ann", "PUT /a A\nOPEN Renaming\nMOVE /a /b")
@@ -182,6 +219,25 @@ test "when two editors publish clashing change sets at once, one is refused" {
     expect replies.count(reply => reply.contains("\nOK published ")) == 1
     expect replies.count(reply => reply.starts_with("ERR blocked ")) == 1
     expect send("ann", "REDIRECTS").ends_with("\nOK 1 former address")
+  })
+}
+
+test "when INDEX races a publication that it would clash with, one is refused" {
+  with_server(() => {
+    sign_in("bob")
+    run_script("ann", "PUT /a/ A\nPUT /b B\nOPEN Renaming\nMOVE /b /a")
+    requests: List<(Text, Text)> = [
+      ("ann", publish_line(send("ann", "REVIEW"))),
+      ("bob", "INDEX index.html"),
+    ]
+    replies = simulate(only: [], () => tasks.map(requests, ((editor, line)) => send(editor, line)))
+    if replies[1] == "OK saved index.html" {
+      expect replies[0].starts_with("ERR blocked ")
+      expect send("ann", "FIND /a") == "alias /a /a/\nOK found"
+    } else {
+      expect replies[1].starts_with("clash /a/ /a\nERR clash ")
+      expect send("ann", "FIND /a") == "page /a B\nOK found"
+    }
   })
 }
 

@@ -266,3 +266,17 @@ test "a change set that was open at INDEX is reviewed under the new rules" {
   expect console.rejection(line) == "blocked"
   expect console.send("REVIEW").contains("\nproblem /b takeover /n ")
 }
+
+test "a page that moves into a folder of its own name keeps its address as an alias" {
+  var console = indexed_site("LINKS /physics/ /x\nOPEN Growing\nMOVE /x /x/")
+  line = console.approve()
+  expect console.send("REVIEW") == "move /x /x/\nOK ready; send {line}"
+  expect console.send(line) == "move /x /x/\nOK published change set 1"
+  expect console.send("SHOW /x/") == """
+    page /x/ X
+    alias /x /x/
+    alias /x/index.html /x/
+    from /physics/ /x
+    OK found
+    """
+}

@@ -197,3 +197,22 @@ test "FORMER can name its page by an alias, and what it brings in redirects to t
   expect indexed_site("FORMER /stars/index.html /astro").state.directory.former_addresses("/astro/")
     == ["/stars", "/stars/", "/stars/index.html"]
 }
+
+test "a link or a referrer to an alias is one to its page" {
+  var console = indexed_site("""
+    LINKS /astro/ index.html ../physics
+    LINKS /x astro
+    REFERRERS /astro https://other.org/a
+    """)
+  expect console.send("SHOW /astro/") == """
+    page /astro/ Astronomy
+    alias /astro /astro/
+    alias /astro/index.html /astro/
+    link ../physics reaches /physics/
+    link index.html reaches /astro/
+    from /x astro
+    from /astro/ index.html
+    referrer https://other.org/a /astro
+    OK found
+    """
+}

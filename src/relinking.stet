@@ -1,5 +1,5 @@
 // What a plan does to the links on the site's pages.
-import ./address { Address }
+import ./address { Address, aliases }
 import ./budget { Budget }
 import ./directory { Directory }
 import ./href { Host }
@@ -9,7 +9,8 @@ import ./plan { Plan, Step }
 // `link` is as it is before the plan is published. `href` is none if the link has to be removed.
 pub data Relink { link: Link, href: Text? }
 
-// Whether a link's page has a step, or it leads to one that has, or to where one is moving.
+// Whether a link's page has a step, or it leads to one that has, or to an address that a move
+// claims.
 pub spec fn is_affected(directory: Directory, plan: Plan, link: Link, hosts: [Host]) -> Bool {
   any page, step in plan.steps { is_affected_by(directory, page, step, link, hosts) }
 }
@@ -23,7 +24,7 @@ pub spec fn is_affected_by(
 ) -> Bool {
   link.page == page
     or link.reaches(page, directory, hosts)
-    or (step is :move(to, _) and link.target(hosts) == some(to))
+    or (link.target(hosts) is some(address) and step.claims(address, directory.index_name))
 }
 
 // Whether this is what has to become of a link whose page stays, moves or is merged.
@@ -32,6 +33,15 @@ pub spec fn Relink.is_right(self, directory: Directory, plan: Plan, hosts: [Host
   if plan.steps.get(@link.page) is some(:retire(_)) { return false }
   holder = plan.promised(@link.page) else return false
   was = @link.target(hosts) else return @href == some(@link.href)
+
+  // It's left as it is if that will be an alias of its page or successor.
+  if directory.leads_to(was) is some(page)
+      and plan.promised(page) is some(home)
+      and href.target(@link.href, holder, hosts) is some(asked)
+      and aliases(home, plan.index_name).has(asked) {
+    return @href == some(@link.href)
+  }
+
   wanted: Address? = if directory.leads_to(was) is some(page) {
     plan.promised(page)
   } else if directory.entries.row(was) is some(:gone) and plan.arrivals.has(was) {
@@ -162,8 +172,7 @@ fn affected_by(
     if links.has(link) and is_affected_by(directory, page, step, link, hosts) { result.has(link) }
   }
 
-  var addresses = [page] + directory.former_addresses(page)
-  if step is :move(to, _) { addresses.push(to) }
+  addresses = directory.addresses_of(page) + step.claimed(directory.index_name)
   links.on_page(page) + links.to_any(addresses, hosts)
 }
 
@@ -181,11 +190,17 @@ fn href_after(directory: Directory, plan: Plan, link: Link, page: Address, hosts
   spec was = link.target(hosts)
   spec reached = if was is some(address) { directory.leads_to(address) } else { none }
 
-  // A link that reached a page points straight at that page or at its chosen successor. It's
-  // removed only if there's neither.
+  // A link that reached a page points straight at that page or at its chosen successor, unless it
+  // already asks for an alias of theirs. It's removed only if there's neither.
   claim if reached is some(old_page) {
     if result is some(written) {
-      plan.promised(old_page) is some(home) and href.target(written, page, hosts) == some(home)
+      plan.promised(old_page) is some(home)
+        and if href.target(link.href, page, hosts) is some(asked)
+            and aliases(home, plan.index_name).has(asked) {
+              written == link.href
+            } else {
+              href.target(written, page, hosts) == some(home)
+            }
     } else {
       plan.promised(old_page) is none
     }
@@ -205,7 +220,13 @@ fn href_after(directory: Directory, plan: Plan, link: Link, page: Address, hosts
 
   target = link.target(hosts) else return link.href
   if directory.page_at(target) is some(old_page) {
-    return href.aimed_at(link.href, page, try plan.home_of(old_page), hosts)
+    home = try plan.home_of(old_page)
+    if aliases(home, plan.index_name)
+        .any(alias => href.target(link.href, page, hosts) == some(alias)) {
+      return link.href
+    }
+
+    return href.aimed_at(link.href, page, home, hosts)
   }
 
   // A link to a page that's long gone mustn't start to reach the page that takes its address.

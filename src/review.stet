@@ -224,10 +224,7 @@ fn referrer_lines(state: State, plan: Plan, edit budget: Budget) -> List<Text> {
 fn lost_addresses(directory: Directory, plan: Plan) -> Set<Address> {
   var lost = Set<Address>()
   for page, step in plan.steps {
-    if plan.home_of(page) is none {
-      lost.extend(directory.current_addresses(page) + directory.former_addresses(page))
-    }
-
+    if plan.home_of(page) is none { lost.extend(directory.addresses_of(page)) }
     for address in step.claimed(plan.index_name) {
       holder = directory.page_at(address) else continue
       if plan.home_of(holder) != step.destination() { lost.add(address) }
@@ -265,7 +262,7 @@ fn redirect_lines(directory: Directory, plan: Plan, edit budget: Budget) -> List
     }
 
     spec earlier = lines
-    addresses = directory.current_addresses(page) + directory.former_addresses(page)
+    addresses = directory.addresses_of(page)
     for at, address in addresses {
       invariant every line in earlier { lines.has(line) }
       invariant every done in addresses[..at] { foretells(lines, directory, plan, done) }

@@ -291,3 +291,37 @@ test "a page's own address gets no takeover line, even if its move takes another
   expect console.reviewed("takeover")
     == "takeover /x/ was gone /x/\ntakeover /x/index.html was gone /x/index.html"
 }
+
+test "aliases alone raise no question, but links and referrers to them do" {
+  var console = indexed_site("OPEN Tidying\nRETIRE /astro/")
+  expect console.reviewed("OK").starts_with("OK ready")
+  expect console.reviewed("gone") == "gone /astro\ngone /astro/\ngone /astro/index.html"
+
+  console.run("LINKS /physics/ /astro\nREFERRERS /astro/index.html https://other.org/a")
+  expect console.reviewed("ask")
+    .starts_with("ask /astro/ has 1 link, 1 referrer, 0 former addresses;")
+
+  console.run("RETIRE /astro/ GONE")
+  expect console.reviewed("OK").starts_with("OK ready")
+  expect console.reviewed("unlink") == "unlink /physics/ /astro"
+  expect console.reviewed("break") == "break https://other.org/a /astro/index.html"
+}
+
+test "a dead link never starts to reach a page at an alias unannounced" {
+  var console = indexed_site("""
+    FORMER /n GONE
+    LINKS /physics/ /n /n/index.html
+    OPEN Renaming
+    MOVE /x /n/ TAKEOVER
+    """)
+  expect console.reviewed("unlink") == "unlink /physics/ /n"
+  expect console.reviewed("catch") == "catch /physics/ /n/index.html /n/index.html"
+}
+
+test "a link to an alias that's taken over follows its page, or stays for its successor" {
+  var console = indexed_site("LINKS /astro/ /physics\nOPEN Renaming\nMOVE /x /physics/ TAKEOVER")
+  console.run("MOVE /physics/ /n/index.html")
+  expect console.reviewed("rewrite") == "rewrite /astro/ /physics /n/index.html"
+  console.run("MERGE /physics/ /x")
+  expect console.reviewed("rewrite") == "" and console.reviewed("OK").starts_with("OK ready")
+}

@@ -22,6 +22,9 @@ const edit_words = [
   "move", "merge", "retire", "takeover", "rewrite", "unlink", "catch", "break", "divert",
 ]
 
+// Short names make the most of the few addresses, and let two folders' pages want one alias.
+const index_names: List<Text> = ["a", "b", "c", "index.html"]
+
 const other_sites: List<Text> = ["https://news.org/story", "http://blog.org/"]
 
 type Page = distinct Int
@@ -33,6 +36,7 @@ type Model {
   residents: Map<Text, Page> = Map(),  // the last page to live at each address
   links: Set<(Page, Text)> = Set(),
   referrers: Set<(Text, Text)> = Set(),  // another site's page, and the address that it links to
+  index_name: Text? = none,
 }
 
 fn pick<T: Copy + Owned>(edit rng: random.Rng, choices: [T]) -> T {
@@ -54,17 +58,46 @@ fn Model.reached(self, page: Page, href: Str) -> Page? {
   try @visits.get(try follow(@homes[page], href))
 }
 
+// The folder that a web server gives this page for, without its last slash.
+fn Model.folder_of(self, home: Str) -> Text? {
+  (folder, file) = home.cut_last('/')
+  if @index_name is some(name) and (file == some("") or file == some(name)) { folder } else { none }
+}
+
+// Everywhere that a web server gives the page that's recorded at `home`, beginning there.
+fn Model.spots(self, home: Str) -> List<Text> {
+  var spots: List<Text> = [home]
+  if @folder_of(home) is some(folder) and @index_name is some(name) {
+    if not folder.is_empty() { spots.push(folder) }
+    spots.push_unique("{folder}/")
+    spots.push_unique("{folder}/{name}")
+  }
+
+  spots
+}
+
 fn Model.living_at(self, address: Str) -> Page? {
   for page, home in @homes {
-    if home == address { return page }
+    if @spots(home).has(address) { return page }
   }
 
   none
 }
 
+fn Model.settle(edit self, page: Page) {
+  for spot in @spots(@homes[page]) {
+    @visits[spot] = some(page)
+    @residents[spot] = page
+  }
+}
+
 // Whether an address is or was in use, other than as this page's own.
 fn Model.is_anothers(self, address: Str, page: Page) -> Bool {
   @visits.has(address) and @residents.get(address) != some(page)
+}
+
+fn Model.takes_over(self, to: Str, page: Page) -> Bool {
+  @spots(to).any(spot => @is_anothers(spot, page))
 }
 
 // ## Taking inventory
@@ -77,16 +110,15 @@ fn Model.grow(edit self, edit console: TestConsole, edit rng: random.Rng) {
 }
 
 fn Model.add_page(edit self, edit console: TestConsole, address: Str) {
-  if @visits.has(address) {
-    if @living_at(address) is none { expect console.rejection("PUT {address} New") == "taken" }
+  if @spots(address).any(spot => @visits.has(spot)) {
+    if not @homes.values().has(address) { expect console.rejection("PUT {address} New") == "taken" }
     return
   }
 
   page = Page(@visits.size)
   console.run("PUT {address} {page}")
   @homes[page] = address
-  @visits[address] = some(page)
-  @residents[address] = page
+  @settle(page)
 }
 
 fn Model.add_former(edit self, edit console: TestConsole, edit rng: random.Rng) {
@@ -98,7 +130,51 @@ fn Model.add_former(edit self, edit console: TestConsole, edit rng: random.Rng) 
   } else {
     console.run(line)
     @visits[address] = if successor == "GONE" { none } else { @visits[successor] }
+    @bring_in(address)
   }
+}
+
+fn Model.bring_in(edit self, former: Str) {
+  for spot in @spots(former).filter(spot => not @visits.has(spot)) {
+    @visits[spot] = @visits[former]
+    if @residents.get(former) is some(page) { @residents[spot] = page }
+  }
+}
+
+// Returns whether the console took the name.
+fn Model.try_index(edit self, edit console: TestConsole, name: Str) -> Bool {
+  var next = Model { ..self, index_name: name }
+  var clashes = List<Text>()
+  for home in @homes.values().sorted() {
+    for alias in next.spots(home)[1..] {
+      is_clash = if @visits.has(alias) {
+        @visits[alias] != @living_at(home) or @living_at(alias) is not none
+      } else {
+        @homes.any(
+          (_, other) => next.spots(other).has(alias)
+            and next.folder_of(other) != next.folder_of(home)
+        )
+      }
+
+      if is_clash { clashes.push("clash {home} {alias}\n") }
+    }
+  }
+
+  response = console.send("INDEX {name}")
+  if not clashes.is_empty() {
+    expect response.starts_with("{clashes.join("")}ERR clash ")
+    return false
+  }
+
+  expect response == "OK saved {name}"
+  for page, _ in @homes { next.settle(page) }
+
+  formers = @visits.keys().filter(address => next.living_at(address) is none)
+  for former in formers.sorted_by(address => address.size) { next.bring_in(former) }
+
+  next.expect_same(edit console, console.send("REDIRECTS"))
+  self = next
+  true
 }
 
 fn Model.set_referrers(edit self, edit console: TestConsole, edit rng: random.Rng) {
@@ -119,8 +195,15 @@ fn Model.set_links(edit self, edit console: TestConsole, edit rng: random.Rng) {
 
 // ## Staging
 
-// What an editor meant by a step, and the addresses that they used to say it.
-data Intent { page: Page, fate: Fate, named: List<Text>, is_stale: Bool = false }
+// What an editor meant by a step, the addresses that they used to say it, and what has happened
+// since.
+data Intent {
+  page: Page,
+  fate: Fate,
+  named: List<Text>,
+  changed_hands: Set<Text> = Set(),
+  has_inherited: Bool = false,
+}
 
 // A change set's steps, each under the address that its page had when it was staged.
 type Draft { number: Int, intents: Map<Text, Intent> = Map(), approved_review: Text? = none }
@@ -138,13 +221,13 @@ fn Model.intend(self, edit draft: Draft, page: Page, fate: Fate) {
 
 // Notes that another change set was published, with these fates.
 fn Draft.outdate(edit self, earlier: Model, later: Model, fates: Map<Page, Fate>) {
+  homes = fates.keys()
+    .flat_map(page => [earlier.homes[page], later.homes.get(page) else earlier.homes[page]])
   for address in @intents.keys() {
     edit intent = @intents[address]
-    if intent.named.any(name => earlier.living_at(name) != later.living_at(name)) {
-      intent.is_stale = true
-    }
+    for home in homes { intent.changed_hands.extend(earlier.spots(home)) }
 
-    if intent.retires_an_heir(fates) { intent.is_stale = true }
+    if intent.retires_an_heir(fates) { intent.has_inherited = true }
   }
 }
 
@@ -154,15 +237,23 @@ fn Intent.retires_an_heir(self, fates: Map<Page, Fate>) -> Bool {
     and fates.any((other, _) => other != @page and heir(fates, other) == some(@page))
 }
 
-fn Draft.stale_steps(self) -> List<Text> {
-  @intents.keys().filter(address => @intents[address].is_stale)
+fn Draft.stale_steps(self, model: Model) -> List<Text> {
+  @intents.keys().filter(address => {
+    intent = @intents[address]
+    claimed: List<Text> = if intent.fate is :move(to, _) { model.spots(to) } else { [] }
+    intent.has_inherited or (intent.named + claimed).any(name => intent.changed_hands.has(name))
+  })
 }
 
 fn Model.stage(self, edit draft: Draft, edit console: TestConsole, edit rng: random.Rng) {
   match rng.below(12) {
     0 | 1 => @move_folder(edit draft, edit console, edit rng)
     2 => @retire_folder(edit draft, edit console, edit rng)
-    3 => draft.undo(edit console, pick(edit rng, draft.intents.keys() + ["/a/*", "/b/*", "/c"]))
+    3 => draft.undo(
+      self,
+      edit console,
+      pick(edit rng, draft.intents.keys() + ["/a/*", "/b/*", "/c"]),
+    )
     else => @stage_page(edit draft, edit console, edit rng)
   }
 }
@@ -175,7 +266,7 @@ fn Model.stage_page(self, edit draft: Draft, edit console: TestConsole, edit rng
     1 if other != page => (:replace(other), "RETIRE {home} {@homes[other]}")
     2 => (:gone, "RETIRE {home} GONE")
     3 | 4 if to != home => (:move(to, false), "MOVE {home} {to}")
-    5..=7 if to != home => (:move(to, @is_anothers(to, page)), "MOVE {home} {to} TAKEOVER")
+    5..=7 if to != home => (:move(to, @takes_over(to, page)), "MOVE {home} {to} TAKEOVER")
     else => (:undecided, "RETIRE {home}")
   }
 
@@ -224,7 +315,14 @@ fn Model.retire_folder(self, edit draft: Draft, edit console: TestConsole, edit 
   for page in pages { @intend(edit draft, page, fate) }
 }
 
-fn Draft.undo(edit self, edit console: TestConsole, pages: Str) {
+fn Draft.undo(edit self, model: Model, edit console: TestConsole, pages: Str) {
+  if not @intents.has(pages)
+      and model.living_at(pages) is some(page)
+      and model.homes[page] != pages {
+    expect console.rejection("UNDO {pages}") == "no_page"
+    return
+  }
+
   size = @intents.size
   @intents.retain((address, _) => {
     if pages.strip_suffix("*") is some(folder) {
@@ -265,8 +363,9 @@ fn Model.homes_after(self, fates: Map<Page, Fate>) -> Map<Page, Text> {
 fn Model.may_publish(self, fates: Map<Page, Fate>) -> Bool {
   if fates.is_empty() { return false }
   homes = @homes_after(fates)
-  Set.of(homes.values()).size == homes.size and fates.all((page, fate) => match fate {
-    :move(to, is_agreed) => is_agreed or not @is_anothers(to, page)
+  spots = homes.values().flat_map(home => @spots(home))
+  Set.of(spots).size == spots.size and fates.all((page, fate) => match fate {
+    :move(to, is_agreed) => is_agreed or not @takes_over(to, page)
     :merge(other) | :replace(other) => homes.has(other)
     :gone => true
     :undecided => not @has_visitors(fates, page)
@@ -274,21 +373,24 @@ fn Model.may_publish(self, fates: Map<Page, Fate>) -> Bool {
 }
 
 fn Model.has_visitors(self, fates: Map<Page, Fate>, page: Page) -> Bool {
-  @visits.count((_, visited) => visited == some(page)) > 1
+  @visits.count((_, visited) => visited == some(page)) > @spots(@homes[page]).size
     or @referrers.any(referrer => @visits[referrer.1] == some(page))
     or @links.any(link => keeps_links(fates.get(link.0)) and @reached(link.0, link.1) == some(page))
 }
 
 fn Model.after(self, fates: Map<Page, Fate>, output: Str) -> Model {
-  var next = Model { homes: @homes_after(fates), residents: @residents, referrers: @referrers }
+  var next = Model {
+    homes: @homes_after(fates),
+    residents: @residents,
+    referrers: @referrers,
+    index_name: @index_name,
+  }
+
   for address, visited in @visits {
     next.visits[address] = if visited is some(page) { heir(fates, page) } else { none }
   }
 
-  for page, home in next.homes {
-    next.visits[home] = some(page)
-    next.residents[home] = page
-  }
+  for page in next.homes.keys() { next.settle(page) }
 
   for (page, href) in @links {
     if not keeps_links(fates.get(page)) { continue }
@@ -298,7 +400,7 @@ fn Model.after(self, fates: Map<Page, Fate>, output: Str) -> Model {
       expect if reached is some(target) {
         heir(fates, target) is none
       } else {
-        path is some(closed) and @visits.has(closed) and next.homes.values().has(closed)
+        path is some(closed) and @visits.has(closed) and next.living_at(closed) is not none
       }
 
       continue
@@ -307,6 +409,13 @@ fn Model.after(self, fates: Map<Page, Fate>, output: Str) -> Model {
     next.links.add((holder, written))
     if reached is some(target) {
       expect heir(fates, target) is some(wanted) and next.reached(holder, written) == some(wanted)
+
+      // A link is rewritten only if it has to be, and then to its page's own address.
+      if written != href and heir(fates, target) is some(wanted) {
+        expect follow(next.homes[holder], href) is some(asked)
+          and next.living_at(asked) != some(wanted)
+        expect follow(next.homes[holder], written) == some(next.homes[wanted])
+      }
     } else {
       expect follow(next.homes[holder], written) == path
       expect next.reached(holder, written) is none
@@ -344,6 +453,8 @@ fn Model.line_for(self, address: Str) -> Text {
   page = @visits[address] else return "gone {address}"
   if @homes[page] == address {
     "page {address} {page}"
+  } else if @spots(@homes[page]).has(address) {
+    "alias {address} {@homes[page]}"
   } else {
     "redirect {address} {@homes[page]}"
   }
@@ -353,7 +464,7 @@ fn Model.redirect_table(self) -> List<Text> {
   @visits.keys()
     .sorted()
     .map(address => @line_for(address))
-    .filter(line => not line.starts_with("page "))
+    .filter(line => not line.starts_with("page ") and not line.starts_with("alias "))
 }
 
 fn Model.expect_questions(self, fates: Map<Page, Fate>, review: Str) {
@@ -367,7 +478,9 @@ fn Model.expect_questions(self, fates: Map<Page, Fate>, review: Str) {
 fn Model.expect_foretold(self, next: Model, fates: Map<Page, Fate>, review: Str) {
   var takeovers = List<Text>(), breaks = List<Text>(), diversions = List<Text>()
   for page, home in next.homes {
-    if @is_anothers(home, page) { takeovers.push("takeover {home} was {@line_for(home)}") }
+    for spot in @spots(home) {
+      if @is_anothers(spot, page) { takeovers.push("takeover {spot} was {@line_for(spot)}") }
+    }
   }
 
   for (site, address) in @referrers {
@@ -396,7 +509,9 @@ fn Model.expect_same(self, edit console: TestConsole, output: Str) {
 
   for page, home in @homes {
     shown = console.send("SHOW {home}")
-    expect shown.starts_with("page {home} {page}\n")
+    alias_lines = @spots(home)[1..].map(alias => "alias {alias} {home}")
+    expect shown.starts_with("page {home} {page}\n" + alias_lines.join("\n"))
+    expect lines_of(shown, ["alias"]) == alias_lines
     stored =
       shown.lines().filter_map(line => line.strip_prefix("link ").map(rest => copy rest.cut(' ').0))
     expect stored == @links.keys().filter(link => link.0 == page).map(link => copy link.1).sorted()
@@ -408,7 +523,7 @@ fn Model.expect_same(self, edit console: TestConsole, output: Str) {
         .filter(referrer => @visits[referrer.1] == some(page))
         .map(referrer => "referrer {referrer.0} {referrer.1}")
       + @visits.keys()
-        .filter(address => address != home and @visits[address] == some(page))
+        .filter(address => @visits[address] == some(page) and not @spots(home).has(address))
         .map(address => "former {address}")
     expect lines_of(shown, ["from", "referrer", "former"]).sorted() == inbound.sorted()
   }
@@ -445,7 +560,7 @@ fn Run.play_round(edit self) {
 
   var draft = @take_draft()
   if @rng.below(2) == 0 {
-    for address in draft.stale_steps() { draft.undo(edit @console, address) }
+    for address in draft.stale_steps(@model) { draft.undo(@model, edit @console, address) }
   }
 
   step_count = if draft.intents.is_empty() { 1 + @rng.below(4) } else { @rng.below(2) }
@@ -464,7 +579,7 @@ fn Run.play_round(edit self) {
 // Returns the review if the change set is ready.
 fn Run.review(edit self, edit draft: Draft) -> Text? {
   review = @console.send("REVIEW")
-  stale_steps = draft.stale_steps()
+  stale_steps = draft.stale_steps(@model)
   is_ready = stale_steps.is_empty() and @model.may_publish(draft.fates())
   expect review.contains("\nOK ready") == is_ready
   expect stale_steps.all(address => review.contains("\nproblem {address} "))
@@ -506,21 +621,43 @@ fn Run.publish(edit self, draft: Draft, review: Str) {
 
   @seen.increment("published")
   if draft.number < @opened_count { @seen.increment("published late") }
-  for line in edits { @seen.increment(line.cut(' ').0) }
+  for line in edits {
+    @seen.increment(line.cut(' ').0)
+    if line.contains(" was alias ") { @seen.increment("alias taken over") }
+  }
 }
 
-fn play(seed: u64) -> Map<Text, Int> {
+fn Run.try_index(edit self) {
+  if @model.try_index(edit @console, pick(edit @rng, index_names)) {
+    @seen.increment(if @drafts.is_empty() { "index" } else { "index with open change sets" })
+  } else {
+    @seen.increment("clash")
+  }
+}
+
+// With `has_aliases`, INDEX is tried now and then until it's accepted.
+fn play(seed: u64, has_aliases: Bool) -> Map<Text, Int> {
   var run = Run { console: console_after(""), rng: random.new(seed) }
-  for _ in 0..4 { run.model.grow(edit run.console, edit run.rng) }
-  for _ in 0..24 { run.play_round() }
+  for round in 0..28 {
+    if has_aliases and run.model.index_name is none and run.rng.below(4) == 0 { run.try_index() }
+    if round < 4 { run.model.grow(edit run.console, edit run.rng) } else { run.play_round() }
+  }
+
   run.seen
 }
 
 test "the console agrees with the model, and the runs reach enough to show it" {
   set_time_limit(120s)
+  has_aliases = each(false, true)
   var seen = Map<Text, Int>()
-  for seed in 0..350 {
-    for event, count in play(u64(seed)) { seen.get_or_insert(event, 0) += count }
+  for seed in 0..if has_aliases { 600 } else { 350 } {
+    for event, count in play(u64(seed), has_aliases) { seen.get_or_insert(event, 0) += count }
+  }
+
+  if has_aliases {
+    for event in ["index", "index with open change sets", "clash", "alias taken over"] {
+      expect seen[event] > 20
+    }
   }
 
   expect seen["published"] > 1_000
@@ -534,4 +671,6 @@ test "the console agrees with the model, and the runs reach enough to show it" {
   }
 }
 
-test "the console agrees with the model from any seed" (seed: u64) { _ = play(seed) }
+test "the console agrees with the model from any seed" (seed: u64, has_aliases: Bool) {
+  _ = play(seed, has_aliases)
+}

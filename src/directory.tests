@@ -6,9 +6,10 @@ import ./state { State }
 // Whether the store's rules allow an edit that no command would make.
 fn is_allowed(make_edit: fn(edit Directory)) -> Bool {
   var before = State {}
-  for page in ["/a", "/b"] { before.directory.put_page(Address(page), "Title") }
+  for page in ["/a", "/b", "/f/"] { before.directory.put_page(Address(page), "Title") }
 
   before.directory.add_former("/old", "/a")
+  before.directory.set_index_name("index.html")
   var after = copy before, tx = saved_state.fake_tx("", Moment.epoch())
   make_edit(edit after.directory)
   saved_state.run_rules(before, after, edit tx)
@@ -22,6 +23,15 @@ test "the store refuses a chain, a loop, a dead end and a forgotten address" {
   expect not is_allowed(directory => directory.entries.put("/b", :replaced("/b")))
   expect not is_allowed(directory => directory.entries.put("/a", :gone))
   expect not is_allowed(directory => directory.entries.remove("/old"))
+}
+
+test "the store refuses an alias that's missing, doesn't lead to its page or outlives it" {
+  expect is_allowed(directory => directory.put_page("/g/", "Title"))
+  expect not is_allowed(directory => directory.entries.put("/g/", :live("Title")))
+  expect not is_allowed(directory => directory.entries.put("/f", :moved("/f/")))
+  expect not is_allowed(directory => directory.entries.put("/f", :live("Title")))
+  expect not is_allowed(directory => directory.entries.put("/f/", :gone))
+  expect not is_allowed(directory => directory.entries.put("/old", :alias("/old/")))
 }
 
 // Pages /a, /b and /c, where /a used to be at /was-a.

@@ -1,6 +1,7 @@
 // The stored data, and the rules that every change to it has to follow.
 import server/saved_state
 import server/store
+import ./address { aliases }
 import ./change_sets { ChangeId, ChangeSets }
 import ./directory { Directory }
 import ./links { Links }
@@ -36,7 +37,19 @@ pub State is saved_state.Stored {
 
     tx.guard_rule("every redirect ends at a live page", is_one_hop)
 
-    // The same two rules are proved of every command, leaving out the tests that break them.
+    keeps_aliases = entries.all_changes(before.directory.entries, (address, was, entry) => {
+      is_stolen = was is some(:alias(page)) and entry != was and after.directory.is_live(page)
+      not is_stolen and match entry {
+        some(:live(_)) =>
+          after.directory.aliases_of(address) == aliases(address, after.directory.index_name)
+        some(:alias(page)) if not after.directory.is_live(page) => false
+        else => entries.count_by(it => it.alias, address) == 0
+      }
+    })
+
+    tx.guard_rule("a page's aliases lead to it", keeps_aliases)
+
+    // The same rules are proved of every command, leaving out the tests that break them.
     if not tx.skips_proof {
       proved require after.directory.remembers(before.directory)
       proved require if before.directory.is_one_hop() { after.directory.is_one_hop() }

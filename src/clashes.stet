@@ -10,14 +10,30 @@ pub data Clashes { all: List<Clash> }
 
 // The clashes that these pages would have under an index name, in order.
 pub fn find(directory: Directory, pages: [Address], name: IndexName) -> List<Clash> {
-  wanted = pages.flat_map(page => aliases(page, name).map(address => Clash { page, address }))
-  var wanted_by = Map<Address, List<Address>>()
-  for each in wanted { wanted_by.get_or_insert(each.address, []).push(each.page) }
+  wanted_by = would_be_owners(pages, name)
+  var found = List<Clash>()
+  for page in pages {
+    for address in aliases(page, name) {
+      is_clash = match directory.entries.get(address) {
+        some(entry) => entry.redirect() != some(page)
+        none => wanted_by[address].any(rival => is_elsewhere(rival, page, name))
+      }
 
-  wanted.filter(each => match directory.entries.get(each.address) {
-    some(entry) => entry.redirect() != some(each.page)
-    none => wanted_by[each.address].any(rival => is_elsewhere(rival, each.page, name))
-  })
+      if is_clash { found.push(Clash { page, address }) }
+    }
+  }
+
+  found
+}
+
+// For each address, the pages whose alias it would be.
+fn would_be_owners(pages: [Address], name: IndexName) -> Map<Address, List<Address>> {
+  var owners = Map<Address, List<Address>>()
+  for page in pages {
+    for address in aliases(page, name) { owners.get_or_insert(address, []).push(page) }
+  }
+
+  owners
 }
 
 // Two folders' pages can want one address, as /f/ and /f/name/ do. Pages at /f/ and /f/name both

@@ -5,7 +5,7 @@ import ./clashes { Clashes }
 import ./plan { Plan, Step }
 import ./rejection { Rejection }
 
-const max_addresses = 500_000
+pub const max_addresses = 500_000
 
 pub type Title = Text where 1 <= it.size <= 300
 
@@ -173,7 +173,8 @@ pub fn Directory.set_index_name(edit self, name: IndexName) {
   if @index_name == some(name) { return }
   if @index_name is not none { fail Rejection.other_index }
 
-  pages = @entries.all().keys().filter(address => @is_live(address))
+  addresses = @entries.all().keys()
+  pages = addresses.filter(address => @is_live(address))
   all = clashes.find(self, pages, name)
   if not all.is_empty() { fail Clashes { all } }
 
@@ -181,8 +182,10 @@ pub fn Directory.set_index_name(edit self, name: IndexName) {
   for page in pages { @add_aliases(page) }
 
   // These are in order, so /f/ brings in /f before /f/name can.
-  for (address, entry) in @entries.all().to_list() {
-    if entry.is_former() { @bring_in_aliases(address, entry) }
+  for address in addresses {
+    if @entries.get(address) is some(entry) and entry.is_former() {
+      @bring_in_aliases(address, entry)
+    }
   }
 
   @check_size()

@@ -6,7 +6,9 @@ import tasks
 import server/config
 import server/listener
 import server/saved_state
+import ./address { max_address_size }
 import ./budget
+import ./directory { max_addresses }
 import ./href { Host }
 import ./state { database }
 import ./talk
@@ -19,8 +21,11 @@ data Options is cli.Cli {
   host: Hosts,          // a name in the site's absolute links; repeat it for each one
 }
 
-// A publication writes its links and redirects, its report and its steps.
-const store_options = saved_state.Options { max_change_bytes: 4 * budget.max_bytes }
+// The largest change is INDEX, which can't be split. It may edit nearly every address's row, and
+// replace its index key, each of which holds two addresses. A publication is smaller.
+const store_options = saved_state.Options {
+  max_change_bytes: max_addresses * (4 * max_address_size + budget.bytes_per_item),
+}
 
 // The site is read and changed only in a signed-in editor's session, and only by their commands.
 claim never uses saved_state.Database.change except [talk.save]

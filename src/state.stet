@@ -29,11 +29,15 @@ pub State is saved_state.Stored {
       entries.all_changes(before.directory.entries, (_, _, entry) => entry is not none)
     tx.guard_rule("no address is ever forgotten", is_remembered)
 
-    is_one_hop = entries.all_changes(before.directory.entries, (address, _, entry) => match entry {
-      some(:live(_)) => true
-      some(:moved(page) | :replaced(page)) if entries.get(page) is not some(:live(_)) => false
-      else => entries.count_by(it => it.redirect, address) == 0
-    })
+    // Counting is slow in a large change, and only an address that was live can have been led to.
+    is_one_hop = entries.all_changes(
+      before.directory.entries,
+      (address, was, entry) => match entry {
+        some(:live(_)) => true
+        some(:moved(page) | :replaced(page)) if entries.get(page) is not some(:live(_)) => false
+        else => was is not some(:live(_)) or entries.count_by(it => it.redirect, address) == 0
+      },
+    )
 
     tx.guard_rule("every redirect ends at a live page", is_one_hop)
 
@@ -43,7 +47,7 @@ pub State is saved_state.Stored {
         some(:live(_)) =>
           after.directory.aliases_of(address) == aliases(address, after.directory.index_name)
         some(:alias(page)) if not after.directory.is_live(page) => false
-        else => entries.count_by(it => it.alias, address) == 0
+        else => was is not some(:live(_)) or entries.count_by(it => it.alias, address) == 0
       }
     })
 

@@ -1,6 +1,6 @@
 // Runs the built server on real sockets and a real disk. It publishes a change set of the most
-// steps allowed and one that diverts the most referrers, kills the server, and checks that the
-// publications are still there.
+// steps allowed and one that diverts the most referrers, fills the site with aliases, kills the
+// server, and checks that all of that is still there.
 import exec
 import net
 import settings
@@ -11,6 +11,7 @@ const page_count = 10_000
 const links_per_page = 20
 const takeover_count = 200
 const referrers_per_address = 2_500
+const folder_count = 159_866  // With their aliases, these nearly fill the site.
 const client_count = 20
 const token: Literal = "0123456789abcdef0123"
 
@@ -93,6 +94,15 @@ fn stage_takeovers(edit editor: Client) {
   }
 }
 
+fn load_folders(port: net.Port) {
+  _ = tasks.map_index(client_count, first => {
+    var client = sign_in(port)
+    for folder in first..folder_count by client_count {
+      _ = client.send("PUT /arts/{folder}/ Arts")
+    }
+  })
+}
+
 fn main() {
   port = settings.port("PORT") else panic("PORT isn't set")
   server = start_server(port)
@@ -108,6 +118,9 @@ fn main() {
   stage_takeovers(edit editor)
   check_count(editor.publish(), "divert", takeover_count * referrers_per_address)
 
+  load_folders(port)
+  _ = editor.send("INDEX index.html")
+
   _ = exec.stop(server, :kill, 10s)
   restarted = start_server(port)
   editor = sign_in(port)
@@ -115,5 +128,6 @@ fn main() {
   check_count(editor.send("REPORT 1"), "rewrite", page_count * links_per_page)
   check_count(editor.send("REPORT 2"), "divert", takeover_count * referrers_per_address)
   check_count(editor.send("SHOW /physics/sky/0"), "from", links_per_page)
+  check_count(editor.send("SHOW /arts/{folder_count - 1}/"), "alias", 2)
   if exec.stop(restarted, :term, 20s) is not :exited(0) { panic("the server didn't stop cleanly") }
 }

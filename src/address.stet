@@ -48,8 +48,27 @@ pub fn parse_index_name(text: Str) -> IndexName? {
 // For /f/ or /f/name, the other two of /f, /f/ and /f/name, in order. The root has no /f, and
 // /f/name is left out if it's too long to be an address.
 pub fn aliases(page: Address, index_name: IndexName?) -> List<Address> {
+  claim every address: Address {
+    result.has(address) == is_alias_for(address, page, index_name)
+  }
+
   name = index_name else return []
   folder = page.strip_suffix("/") else page.strip_suffix("/{name}") else return []
   forms: List<Text> = [folder, "{folder}/", "{folder}/{name}"]
   forms.filter_map(form => Address.of(form)).filter(form => form != page)
+}
+
+// A page at /f/ or /f/name has all of /f, /f/ and /f/name. Its aliases are those it isn't at.
+pub spec fn is_alias_for(address: Address, page: Address, index_name: IndexName?) -> Bool {
+  index_name is some(name) and address != page and is_one_of_three(address, page, name)
+}
+
+pub spec fn is_one_of_three(address: Address, page: Address, name: IndexName) -> Bool {
+  opaque
+  ending = if page.ends_with("/") { "/".bytes } else { "/".bytes + name.bytes }
+  if not page.bytes.ends_with(ending) { return false }
+  folder = page.bytes[..page.size - ending.size]
+  address.bytes == folder
+    or address.bytes == folder + "/".bytes
+    or address.bytes == folder + "/".bytes + name.bytes
 }

@@ -1,5 +1,5 @@
 // What stands in the way of giving the site's pages their aliases.
-import ./address { Address, IndexName, aliases }
+import ./address { Address, IndexName, aliases, is_alias_for }
 import ./directory { Directory }
 
 // `address` would be an alias of `page`, but it isn't that page's to have.
@@ -8,12 +8,44 @@ pub data Clash { page: Address, address: Address }
 // Why INDEX was rejected.
 pub data Clashes { all: List<Clash> }
 
+// Each would-be alias is free or redirects to its page, and no other page would have it.
+pub spec fn can_have_aliases(directory: Directory, pages: [Address], name: IndexName) -> Bool {
+  every page in pages {
+    every address: Address {
+      if is_alias_for(address, page, name) {
+        (directory.entries.row(address) is none or directory.redirects(address, page))
+          and every rival in pages { rival == page or not is_alias_for(address, rival, name) }
+      }
+    }
+  }
+}
+
 // The clashes that these pages would have under an index name, in order.
 pub fn find(directory: Directory, pages: [Address], name: IndexName) -> List<Clash> {
+  proved require every page in pages { directory.is_live(page) }
+  claim if result.is_empty() { can_have_aliases(directory, pages, name) }
+
   wanted_by = would_be_owners(pages, name)
   var found = List<Clash>()
-  for page in pages {
-    for address in aliases(page, name) {
+  for done, page in pages {
+    invariant if found.is_empty() {
+      every earlier in pages[..done] {
+        every address: Address {
+          if is_alias_for(address, earlier, name) {
+            is_clear(directory, pages, earlier, address, name)
+          }
+        }
+      }
+    }
+
+    spec had_none = found.is_empty()
+    wanted = aliases(page, name)
+    for at, address in wanted {
+      invariant if found.is_empty() {
+        had_none
+          and every earlier in wanted[..at] { is_clear(directory, pages, page, earlier, name) }
+      }
+
       is_clash = match directory.entries.get(address) {
         some(entry) => entry.redirect() != some(page)
         none => wanted_by[address].any(rival => is_elsewhere(rival, page, name))
@@ -26,11 +58,41 @@ pub fn find(directory: Directory, pages: [Address], name: IndexName) -> List<Cla
   found
 }
 
+// Whether a would-be alias needs no clash line.
+spec fn is_clear(
+  directory: Directory,
+  pages: [Address],
+  page: Address,
+  address: Address,
+  name: IndexName,
+) -> Bool {
+  if directory.entries.row(address) is not none { return directory.redirects(address, page) }
+  every rival in pages {
+    if is_alias_for(address, rival, name) { rival == page or is_alias_for(rival, page, name) }
+  }
+}
+
 // For each address, the pages whose alias it would be.
 fn would_be_owners(pages: [Address], name: IndexName) -> Map<Address, List<Address>> {
+  claim every page in pages {
+    every address: Address {
+      if is_alias_for(address, page, name) { result.get(address) is some(all) and all.has(page) }
+    }
+  }
+
   var owners = Map<Address, List<Address>>()
   for page in pages {
-    for address in aliases(page, name) { owners.get_or_insert(address, []).push(page) }
+    spec earlier = owners
+    wanted = aliases(page, name)
+    for at, address in wanted {
+      invariant every other, all in earlier {
+        owners.get(other) is some(now) and every owner in all { now.has(owner) }
+      }
+
+      invariant every done in wanted[..at] { owners.get(done) is some(all) and all.has(page) }
+
+      owners.get_or_insert(address, []).push(page)
+    }
   }
 
   owners
@@ -39,5 +101,7 @@ fn would_be_owners(pages: [Address], name: IndexName) -> Map<Address, List<Addre
 // Two folders' pages can want one address, as /f/ and /f/name/ do. Pages at /f/ and /f/name both
 // want /f too, but that isn't listed, since they already clash with each other.
 fn is_elsewhere(rival: Address, page: Address, name: IndexName) -> Bool {
+  claim result == (rival != page and not is_alias_for(rival, page, name))
+
   rival != page and not aliases(page, name).has(rival)
 }

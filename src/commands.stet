@@ -1,6 +1,6 @@
 // The commands that write. Each one edits a draft of the State, which is discarded if the command
 // is rejected, so a command doesn't have to undo its earlier edits.
-import ./address { Address }
+import ./address { Address, is_alias_for }
 import ./change_sets { ChangeSet }
 import ./links { Link, Referrer }
 import ./protocol { Command }
@@ -33,20 +33,32 @@ pub fn run(edit state: State, edit session: Session, command: Command, now: Mome
     }
   }
 
-  // Without a review, a command changes only the page or address that it records, and never takes
+  // Without a review, a command changes only the addresses that it records, and never takes
   // an address that's in use. So staging, undoing and discarding leave the site as it was.
   claim if command is not :publish(_) {
     every address: Address {
       was = (old state).directory.entries.row(address)
       state.directory.entries.row(address) == was or match command {
-        :put(page, title) => page == address
-          and was is none | some(:live(_))
-          and state.directory.entries.row(page) == some(:live(title))
-        :former(former, _) => former == address and was is none
+        :put(page, title) => if page == address {
+          was is none | some(:live(_)) and state.directory.entries.row(page) == some(:live(title))
+        } else {
+          was is none and is_alias_for(address, page, state.directory.index_name)
+        }
+        :former(former, _) => was is none
+          and (former == address or is_alias_for(address, former, state.directory.index_name))
+        :index(_) => state.directory.keeps_or_makes_alias(old state.directory, address)
         else => false
       }
     }
   }
+
+  // The index name is the first that an editor gave.
+  claim if succeeds {
+    state.directory.index_name
+      == if command is :index(name) { some(name) } else { old state.directory.index_name }
+  }
+
+  claim if old state.directory.index_name is some(name) { state.directory.index_name == some(name) }
 
   claim if succeeds and command is not :publish(_) {
     every link: Link {

@@ -1,6 +1,6 @@
 // Every address that the site has ever had, and what a visitor finds there.
 import server/store
-import ./address { Address, IndexName, aliases }
+import ./address { Address, IndexName, aliases, is_alias_for }
 import ./clashes { Clashes }
 import ./plan { Plan, Step }
 import ./rejection { Rejection }
@@ -55,14 +55,26 @@ pub fn Directory.new() -> Directory { Directory {} }
 
 // ## What always holds
 
-// Every redirect ends at a live page, so there's no chain and no loop.
+// Every redirect and alias ends at a live page, so there's no chain and no loop.
 pub spec fn Directory.is_one_hop(self) -> Bool {
   every address: Address {
-    if @entries.row(address) is some(:moved(page) | :replaced(page)) {
+    if @entries.row(address) is some(:moved(page) | :replaced(page) | :alias(page)) {
       @entries.row(page) is some(:live(_))
     }
   }
 }
+
+// Each page has just the aliases that the index name gives it, so none of them is a former address.
+pub spec fn Directory.has_right_aliases(self) -> Bool {
+  every page: Address {
+    every address: Address {
+      @is_alias(address, page)
+        == (@entries.row(page) is some(:live(_)) and is_alias_for(address, page, @index_name))
+    }
+  }
+}
+
+pub spec fn Directory.is_sound(self) -> Bool { @is_one_hop() and @has_right_aliases() }
 
 pub spec fn Directory.remembers(self, earlier: Directory) -> Bool {
   every address: Address {
@@ -134,7 +146,14 @@ pub fn Directory.pages_under(self, folder: Address) -> List<(Address, Title)> {
 pub fn Directory.put_page(edit self, address: Address, title: Title) {
   // A new page never takes a former address.
   claim if succeeds { (old @entries).row(address) is none | some(:live(_)) }
-  claim @entries.differs_only_at(old @entries, address)
+  claim if succeeds and (old self).is_sound() { @is_sound() }
+
+  // Apart from the page, it only adds aliases of it, at addresses that were free.
+  claim every other: Address {
+    other == address
+      or @entries.row(other) == (old @entries).row(other)
+      or ((old @entries).row(other) is none and is_alias_for(other, address, @index_name))
+  }
 
   if not @is_live(address) {
     if @entries.has(address) or aliases(address, @index_name).any(alias => @entries.has(alias)) {
@@ -152,7 +171,12 @@ pub fn Directory.put_page(edit self, address: Address, title: Title) {
 // itself be a former address, and is none if the page is gone.
 pub fn Directory.add_former(edit self, address: Address, successor: Address?) {
   claim if succeeds { (old @entries).row(address) is none }
-  claim @entries.differs_only_at(old @entries, address)
+  claim if succeeds and (old self).is_sound() { @is_sound() }
+  claim every other: Address {
+    @entries.row(other) == (old @entries).row(other)
+      or ((old @entries).row(other) is none
+        and (other == address or is_alias_for(other, address, @index_name)))
+  }
 
   @check_can_add(address)
   if successor is some(unknown) and not @entries.has(unknown) { fail Rejection.no_page }
@@ -170,6 +194,12 @@ fn Directory.check_can_add(self, address: Address) {
 
 // Gives every page its aliases, for good.
 pub fn Directory.set_index_name(edit self, name: IndexName) {
+  claim if succeeds { @index_name == some(name) }
+  claim if old @index_name is not none { @index_name == old @index_name }
+  claim if succeeds and (old self).is_sound() { @is_sound() }
+  claim @remembers(old self)
+  claim every address: Address { @keeps_or_makes_alias(old self, address) }
+
   if @index_name == some(name) { return }
   if @index_name is not none { fail Rejection.other_index }
 
@@ -178,26 +208,88 @@ pub fn Directory.set_index_name(edit self, name: IndexName) {
   all = clashes.find(self, pages, name)
   if not all.is_empty() { fail Clashes { all } }
 
+  spec before = self
+  prove every page: Address { pages.has(page) == (@entries.row(page) is some(:live(_))) }
   @index_name = name
-  for page in pages { @add_aliases(page) }
+  @add_all_aliases(pages)
+  prove every address: Address { @keeps_or_makes_alias(before, address) }
+  prove every page in pages {
+    every address: Address {
+      if is_alias_for(address, page, name) { @is_alias(address, page) }
+    }
+  }
 
-  // These are in order, so /f/ brings in /f before /f/name can.
+  prove every page: Address { pages.has(page) == (@entries.row(page) is some(:live(_))) }
+  prove if before.is_sound() {
+    every address: Address { before.entries.row(address) is not some(:alias(_)) }
+  }
+
+  prove if before.is_sound() { @is_one_hop() }
+  prove if before.is_sound() { @has_right_aliases() }
+  @bring_in_all(addresses)
+  @check_size()
+}
+
+fn Directory.add_all_aliases(edit self, pages: [Address]) {
+  claim every address: Address {
+    if every page in pages { not is_alias_for(address, page, @index_name) } {
+      @entries.row(address) == (old @entries).row(address)
+    } else {
+      @entries.row(address) is some(:alias(page))
+        and pages.has(page)
+        and is_alias_for(address, page, @index_name)
+    }
+  }
+
+  for page in pages { @add_aliases(page) }
+}
+
+// The addresses are in order, so /f/ brings in /f before /f/name can.
+fn Directory.bring_in_all(edit self, addresses: [Address]) {
+  claim if (old self).is_sound() { @is_sound() }
+  claim every address: Address {
+    (old @entries).row(address) is none or @entries.row(address) == (old @entries).row(address)
+  }
+
   for address in addresses {
     if @entries.get(address) is some(entry) and entry.is_former() {
       @bring_in_aliases(address, entry)
     }
   }
+}
 
-  @check_size()
+// Whether an address that was known is as it was, or is now an alias of the page it redirected to.
+pub spec fn Directory.keeps_or_makes_alias(self, earlier: Directory, address: Address) -> Bool {
+  was = earlier.entries.row(address) else return true
+  @entries.row(address) == some(was)
+    or (was is :moved(page) | :replaced(page) and @is_alias(address, page))
 }
 
 fn Directory.add_aliases(edit self, page: Address) {
+  claim every address: Address {
+    @entries.row(address)
+      == if is_alias_for(address, page, @index_name) {
+        some(:alias(page))
+      } else {
+        (old @entries).row(address)
+      }
+  }
+
   for alias in aliases(page, @index_name) { @entries.put(alias, :alias(page)) }
 }
 
 // The page that was once at a former address had aliases too. Those that are unknown share its
 // fate.
 fn Directory.bring_in_aliases(edit self, former: Address, entry: Entry) {
+  claim every address: Address {
+    @entries.row(address)
+      == if (old @entries).row(address) is none and is_alias_for(address, former, @index_name) {
+        some(entry)
+      } else {
+        (old @entries).row(address)
+      }
+  }
+
   for address in aliases(former, @index_name) {
     if not @entries.has(address) { @entries.put(address, entry) }
   }
@@ -219,7 +311,33 @@ pub type Conflict =
   | no_successor(successor: Address)  // That isn't a live page.
   | successor_leaves(successor: Address)  // That page is being merged or retired too.
 
+// Whether a page's step can be carried out.
+pub spec fn Directory.allows(self, plan: Plan, page: Address, step: Step) -> Bool {
+  @entries.row(page) is some(:live(_))
+    and (every address: Address {
+      if step.claims(address, plan.index_name) { @allows_claim(address, plan, page, step) }
+    })
+    and if step.successor() is some(successor) {
+      @entries.row(successor) is some(:live(_)) and plan.keeps(successor)
+    }
+}
+
+pub spec fn Directory.allows_claim(
+  self,
+  address: Address,
+  plan: Plan,
+  page: Address,
+  step: Step,
+) -> Bool {
+  (if @entries.row(address) is some(:live(_)) { plan.steps.has(address) })
+    and (if @entries.row(address) is some(:alias(owner)) { plan.steps.has(owner) })
+    and (if plan.arrivals.get(address) is some(claimant) { claimant == page })
+    and (if @is_anothers(address, page) { step is :move(_, true) })
+}
+
 pub fn Directory.conflict(self, plan: Plan, page: Address, step: Step) -> Conflict? {
+  claim (result is none) == @allows(plan, page, step)
+
   if not @is_live(page) { return :not_live }
   for address in step.claimed(plan.index_name) {
     if @conflict_at(address, plan, page, step) is some(conflict) { return conflict }
@@ -241,6 +359,8 @@ fn Directory.conflict_at(
   page: Address,
   step: Step,
 ) -> Conflict? {
+  claim (result is none) == @allows_claim(address, plan, page, step)
+
   if @is_live(address) and not plan.steps.has(address) { return :occupied(address) }
   if @entries.get(address) is some(:alias(owner)) and not plan.steps.has(owner) {
     return :occupied(address)
@@ -286,15 +406,25 @@ pub spec fn Directory.leads_to(self, address: Address) -> Address? {
   }
 }
 
+// Whether a move claims another page's address, and an editor has agreed to its takeovers.
+pub spec fn Directory.is_taken_over(self, address: Address, plan: Plan) -> Bool {
+  any page, step in plan.steps {
+    step is :move(_, true) and step.claims(address, plan.index_name) and @is_anothers(address, page)
+  }
+}
+
 pub fn Directory.reorganize(edit self, plan: Plan) {
+  proved require plan.index_name == @index_name
+  claim succeeds == every page, step in plan.steps { (old self).allows(plan, page, step) }
   claim if (old self).is_one_hop() { @is_one_hop() }
+  claim if (old self).is_sound() { @has_right_aliases() }
   claim @remembers(old self)
 
   // Unless an editor agreed to its takeover, an address goes on leading to the same page or that
   // page's chosen successor, and one that was gone stays gone.
   claim if succeeds {
     every address: Address {
-      if (old @entries).row(address) is not none and not plan.allows_takeover_of(address) {
+      if (old @entries).row(address) is not none and not (old self).is_taken_over(address, plan) {
         @leads_to(address)
           == if (old self).leads_to(address) is some(page) { plan.promised(page) } else { none }
       }
@@ -346,6 +476,34 @@ pub fn Directory.reorganize(edit self, plan: Plan) {
   before = copy self
   @redirect_leavers(plan)
   @place_arrivals(plan, before)
+
+  // Each claimed address now holds the one page that claimed it, or is its alias.
+  prove every address, page in plan.arrivals {
+    plan.steps.get(page) is some(step)
+      and step is :move(to, _)
+      and before.entries.row(page) is some(:live(_))
+      and before.allows_claim(address, plan, page, step)
+      and plan.arrivals.get(to) == some(page)
+      and @entries.row(to) == before.entries.row(page)
+      and (address == to or (@is_alias(address, to) and is_alias_for(address, to, @index_name)))
+  }
+
+  prove every page, step in plan.steps {
+    every address: Address {
+      if step.claims(address, @index_name) { plan.arrivals.get(address) == some(page) }
+    }
+  }
+
+  prove every address: Address {
+    if not plan.arrivals.has(address) {
+      @entries.row(address)
+        == if before.entries.row(address) is some(entry) {
+          some(entry.after(plan, address))
+        } else {
+          none
+        }
+    }
+  }
 }
 
 fn Directory.redirect_leavers(edit self, plan: Plan) {

@@ -1,5 +1,5 @@
 // Makes a reviewed change set live.
-import ./address { Address }
+import ./address { Address, is_alias_for }
 import ./directory
 import ./href { Host }
 import ./links { Link, Links }
@@ -110,7 +110,7 @@ pub fn publish(edit state: State, session: Session, code: Str, now: Moment) -> R
   claim if succeeds { state.change_sets.keeps_report(result.id, result.effects) }
 
   // No working link anywhere on the site is lost, broken or sent to the wrong page.
-  claim if succeeds and was.directory.is_one_hop() {
+  claim if succeeds and was.directory.is_sound() {
     every link: Link {
       if was.links.has(link) { still_works(link, was, state, result.plan, session.hosts) }
     }
@@ -128,12 +128,22 @@ pub fn publish(edit state: State, session: Session, code: Str, now: Moment) -> R
 
   // An affected link lives on as the one that was just saved for it.
   prove every relink in reviewed.relinks {
-    if was.directory.is_one_hop() {
+    if was.directory.is_sound() {
       still_works(relink.link, was, state, reviewed.plan, session.hosts)
     }
   } by {
     if reviewed.plan.promised(relink.link.page) is some(page) and relink.href is some(href) {
       prove state.links.has(Link { page, href })
+      if was.directory.is_sound()
+          and relink.link.target(session.hosts) is some(address)
+          and was.directory.leads_to(address) is some(reached)
+          and reviewed.plan.promised(reached) is some(home) {
+        prove state.directory.entries.row(home) is some(:live(_))
+        prove Link { page, href }.target(session.hosts) is some(asked)
+          and (asked == home or is_alias_for(asked, home, reviewed.plan.index_name))
+        prove Link { page, href }.target(session.hosts) is some(asked)
+          and state.directory.leads_to(asked) == some(home)
+      }
     }
   }
 

@@ -7,7 +7,7 @@ import ./change_sets { ChangeId }
 import ./directory { Conflict, Directory }
 import ./href { Host }
 import ./links { Inbound, Link, Links, Referrer }
-import ./plan { Plan }
+import ./plan { Plan, Step }
 import ./rejection { Rejection }
 import ./relinking { Relink }
 import ./reply
@@ -135,13 +135,23 @@ pub spec fn tells_of(line: Str, relink: Relink) -> Bool {
 // Each step has its line, and so has each takeover, with what's at that address now.
 pub spec fn lists_steps(lines: [Text], directory: Directory, plan: Plan) -> Bool {
   every page, step in plan.steps {
-    lines.has(reply.step_line(page, step)) and every address: Address {
-      if step is :move(_, true)
-          and step.claims(address, plan.index_name)
-          and directory.is_anothers(address, page)
-          and directory.entries.row(address) is some(entry) {
-        lines.has(reply.takeover_line(address, entry))
-      }
+    lines.has(reply.step_line(page, step))
+      and if step is :move(_, true) { lists_takeovers(lines, directory, plan, page, step) }
+  }
+}
+
+pub spec fn lists_takeovers(
+  lines: [Text],
+  directory: Directory,
+  plan: Plan,
+  page: Address,
+  step: Step,
+) -> Bool {
+  every address: Address {
+    if step.claims(address, plan.index_name)
+        and directory.is_anothers(address, page)
+        and directory.entries.row(address) is some(entry) {
+      lines.has(reply.takeover_line(address, entry))
     }
   }
 }
@@ -153,14 +163,23 @@ fn page_lines(directory: Directory, plan: Plan) -> List<Text> {
   var lines = List<Text>()
   for page, step in plan.steps {
     lines.push(reply.step_line(page, step))
-    if step is not :move(_, true) { continue }
-    for address in step.claimed(plan.index_name) {
-      entry = directory.entries.get(address) else continue
+    if step is :move(_, true) { lines.append(takeover_lines(directory, plan, page, step)) }
+  }
 
-      // On a site with aliases, some of what a move claims may be its page's own.
-      if plan.index_name is none or directory.is_anothers(address, page) {
-        lines.push(reply.takeover_line(address, entry))
-      }
+  lines
+}
+
+fn takeover_lines(directory: Directory, plan: Plan, page: Address, step: Step) -> List<Text> {
+  claim lists_takeovers(result, directory, plan, page, step)
+  claim every line in result { not is_link_edit(line) }
+
+  var lines = List<Text>()
+  for address in step.claimed(plan.index_name) {
+    entry = directory.entries.get(address) else continue
+
+    // On a site with aliases, some of what a move claims may be its page's own.
+    if plan.index_name is none or directory.is_anothers(address, page) {
+      lines.push(reply.takeover_line(address, entry))
     }
   }
 
@@ -245,7 +264,8 @@ pub spec fn lists_redirects(lines: [Text], directory: Directory, plan: Plan) -> 
 
 pub spec fn foretells(lines: [Text], directory: Directory, plan: Plan, address: Address) -> Bool {
   entry = directory.entries.row(address) else return true
-  plan.arrivals.has(address) or lines.has(reply.entry_line(address, entry.after(plan, address)))
+  after = entry.after(plan, address)
+  plan.arrivals.has(address) or after is :alias(_) or lines.has(reply.entry_line(address, after))
 }
 
 fn redirect_lines(directory: Directory, plan: Plan, edit budget: Budget) -> List<Text> {
@@ -292,7 +312,7 @@ pub spec fn is_settled(state: State, id: ChangeId, plan: Plan, hosts: [Host]) ->
 
 pub spec fn has_problem(state: State, id: ChangeId, plan: Plan, page: Address) -> Bool {
   step = plan.steps.get(page) else return false
-  state.directory.conflict(plan, page, step) is not none
+  not state.directory.allows(plan, page, step)
     or state.change_sets.is_stale(id, page, plan.index_name)
 }
 

@@ -56,9 +56,9 @@ pub State is saved_state.Stored {
     // The same rules are proved of every command, leaving out the tests that break them.
     if not tx.skips_proof {
       proved require after.directory.remembers(before.directory)
-      proved require if before.directory.is_one_hop() { after.directory.is_one_hop() }
+      proved require if before.directory.is_sound() { after.directory.is_sound() }
     }
   }
 }
 
-pub proof fn new_state_is_one_hop() { claim State {}.directory.is_one_hop() }
+pub proof fn new_state_is_sound() { claim State {}.directory.is_sound() }

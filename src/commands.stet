@@ -52,6 +52,8 @@ pub fn run(edit state: State, edit session: Session, command: Command, now: Mome
     }
   }
 
+  claim if succeeds and (old state).directory.is_sound() { state.directory.is_sound() }
+
   // The index name is the first that an editor gave.
   claim if succeeds {
     state.directory.index_name

@@ -116,6 +116,7 @@ pub fn publish(edit state: State, session: Session, code: Str, now: Moment) -> R
     }
   }
 
+  claim if was.directory.is_sound() { state.directory.is_sound() }
   claim state.change_sets.has_no_new_steps(was.change_sets)
 
   id = session.change_id()

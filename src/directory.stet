@@ -213,17 +213,6 @@ pub fn Directory.set_index_name(edit self, name: IndexName) {
   @index_name = name
   @add_all_aliases(pages)
   prove every address: Address { @keeps_or_makes_alias(before, address) }
-  prove every page in pages {
-    every address: Address {
-      if is_alias_for(address, page, name) { @is_alias(address, page) }
-    }
-  }
-
-  prove every page: Address { pages.has(page) == (@entries.row(page) is some(:live(_))) }
-  prove if before.is_sound() {
-    every address: Address { before.entries.row(address) is not some(:alias(_)) }
-  }
-
   prove if before.is_sound() { @is_one_hop() }
   prove if before.is_sound() { @has_right_aliases() }
   @bring_in_all(addresses)

@@ -134,6 +134,7 @@ pub fn publish(edit state: State, session: Session, code: Str, now: Moment) -> R
     }
   } by {
     if reviewed.plan.promised(relink.link.page) is some(page) and relink.href is some(href) {
+      // It's saved, and asks for its page's own address or an alias.
       prove state.links.has(Link { page, href })
       if was.directory.is_sound()
           and relink.link.target(session.hosts) is some(address)

@@ -57,3 +57,12 @@ test "two folders' pages can't share an alias" {
   expect console.clashes() == "clash /f/ /f/index.html\nclash /f/index.html/ /f/index.html"
   expect console.send("INDEX home.html") == "OK saved home.html"
 }
+
+test "a page can win a former address that clashes, by moving there and back" {
+  var console = console_after("PUT /f/ F\nPUT /x X\nFORMER /f {each("GONE", "/x")}")
+  expect console.clashes() == "clash /f/ /f"
+  _ = console.publish("MOVE /f/ /f TAKEOVER")
+  _ = console.publish("MOVE /f /f/")
+  console.run("INDEX index.html")
+  expect console.send("REDIRECTS") == "OK 0 former addresses"
+}

@@ -1,9 +1,7 @@
 # Notes
 
 ## Open questions
-- **Should every `contested` line put the address first?** The line has been `problem /x contested /rival is moving to /n too`, but the ticket's case 2 has `problem /x contested /n`. Taken as no: two moves to one destination keep the old line, and the address comes first when it's an alias for either move.
-- **What if two folders' pages would share an alias?** `/f/index.html` would be an alias of both `/f/` and `/f/index.html/`. Taken as a clash for each of them at `INDEX`, since an alias can lead to only one page.
-- **What if `/f/name` would be over 1,000 bytes?** Taken as not being an address, so the page has only its other alias. The alternative is to refuse such a page, and `INDEX` while there is one.
+None.
 
 ## Rules that must always hold
 1. Every former address leads to a live page in one hop, or is marked gone. No address is ever forgotten.
@@ -16,16 +14,20 @@
 8. Every recorded link from another site that a publication sends to an unrelated page is listed in its review.
 9. A page's aliases always lead to it, and the redirect table never has a line for one.
 10. All that's promised of a page's address holds for its aliases: none is forgotten, none is silently taken over, and a link through one still reaches the same page or its chosen successor.
+11. A transfer never loses, doubles or overwrites a step. Its steps all go across or none do, even in a crash.
 
 ## Other rules
 - "Visitors' links" are every way that a visitor is known to reach a page: a link on a page that stays, a recorded link from another site, or a former address that redirects to it. A retired page with none of these is marked gone without a question.
 - Pages come from an inventory (address, title and links) that a crawler or an editor fills in. It holds no page bodies, so publishing lists the edits for the content system to make.
 - A move may take over an address if the editor says `TAKEOVER` for that one page, and the review shows it. The address then leads to the page that took it.
 - Addresses are case-sensitive. Until `INDEX`, `/a`, `/a/` and `/a/index.html` are three unrelated addresses. Dot segments, repeated slashes and percent escapes don't make an address different, and nor do escapes in the index name.
+- If `/f/name` would be over 1,000 bytes, it isn't an address, so the page has only its other alias.
+- If two folders' pages would share an alias, as `/f/` and `/f/index.html/` would, that's a clash for each of them at `INDEX`.
 - At `INDEX`, a former address that redirects to the page whose alias it would be becomes that alias. Clashes are listed in order of page, and then of address. Open change sets stay open, under the new rules.
 - A former address `/f/` or `/f/name`, at `INDEX` or from a later `FORMER`, brings in whichever of the other two are still unknown, as former addresses just like it. Where those two forms disagree, `/f` follows `/f/`. An address that's brought in brings in no more.
-- `REFERRERS` takes an alias, and so does `FORMER` as its page. Elsewhere, naming a page by an alias gets `no_page`, except that `UNDO` still removes a step that was staged when that address was a page's own. `PUT` and `FORMER` get `taken` for an alias, and so does `PUT` of a new page whose aliases aren't free.
+- `REFERRERS` takes an alias, and so does `FORMER` as its page. Elsewhere, naming a page by an alias gets `no_page`, except that `UNDO` and `TRANSFER` still take a step that was staged when that address was a page's own. `PUT` and `FORMER` get `taken` for an alias, and so does `PUT` of a new page whose aliases aren't free.
 - A move claims its destination and the aliases that the page will have there. Each counts as a destination for problems, staleness, and `takeover`, `catch`, `break` and `divert` lines. One `TAKEOVER` covers them all, if any was another's when the move was staged. A problem names the destination if that's at fault, or else the first alias that is. As for any step, `stale` is shown only if there's no other problem.
+- A `contested` line names the rival first when two moves have one destination, and the address first when it's an alias for either move.
 - When a page moves, merges or retires, its aliases become former addresses just as its address does, except those that a move claims.
 - A link or a referrer to an alias is one to its page. Aliases alone raise no question. A link is left as it is if it will reach its page or successor at an alias, and one that has to be rewritten points at the page's own address.
 - An absolute link is the site's own if it's http or https, and it has the name and port of a `--host`. Case and a final dot don't matter, and no port, 80 and 443 all count as the same port. A page's `<base>` isn't known, so record such a page's links from the root.
@@ -41,6 +43,9 @@
 - Staging a page again replaces its step. A wildcard skips pages that have a step, except that `RETIRE folder/*` also answers those with no successor yet, and never retires the successor.
 - A step is stale, and has to be staged again or undone, once another publication has moved, merged or retired a page at an address that it names or claims, or moved one there. A page is at its aliases too.
 - A page takes in another when a publication merges a page into it, or retires one with it as the successor. That makes any retirement that's already staged for it stale, whether that has a successor, `GONE` or no answer. Its move or merge stays good, and so does a step that has it as the successor. Publications from before the console kept this record don't count.
+- A transfer isn't staging again. A step that was stale stays stale in the other change set, and a `TAKEOVER` covers no more than it did.
+- A transfer's reply has the `problem` lines of just the steps that went across. A problem that they cause for another step, in either change set, shows in its review.
+- A refused transfer gets the first of these that applies: `no_change_set`, `not_open` for either change set, `same`, what `UNDO` would say, `clash` and `full`. Even the same step in the other change set is a clash.
 - A review's code is good for as long as the review would read the same.
 - Every editor can work in, publish or discard any change set. An open one is kept across connections and restarts.
 - A connection is closed if its first line isn't a good `LOGIN`, after a minute's silence before that, and after 30 minutes' silence later.

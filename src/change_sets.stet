@@ -15,6 +15,9 @@ pub data ChangeSet { title: Title, opened_by: Text }
 
 pub data Publication { title: Title, published_by: Text, at: Moment }
 
+// Why TRANSFER was rejected: the steps that the other change set already has for those pages.
+pub data StepClashes { steps: List<(Address, Step)> }
+
 // A report is saved in parts, since one large row would hold up the server as it was written.
 data ReportPart { lines: List<Text> }
 
@@ -119,6 +122,20 @@ pub fn ChangeSets.stage(edit self, id: ChangeId, page: Address, step: Step) {
 }
 
 pub fn ChangeSets.unstage(edit self, id: ChangeId, page: Address) { @steps.remove((id, page)) }
+
+// Hands these pages' steps to another change set. Each keeps its count of publications, since
+// nobody has looked at it again, so one that's stale stays stale.
+pub fn ChangeSets.transfer(edit self, from: ChangeId, to: ChangeId, pages: [Address]) {
+  clashing = pages.filter_map(page => @steps.get((to, page)).map(staged => (page, staged.step)))
+  if not clashing.is_empty() { fail StepClashes { steps: clashing } }
+  if @step_count(to) + pages.size > max_steps { fail Rejection.full }
+
+  for page in pages {
+    staged = @steps.get((from, page)) else panic("only pages with steps are transferred")
+    @steps.remove((from, page))
+    @steps.insert((to, page), staged)
+  }
+}
 
 // Closes a change set, and keeps its report for whoever has to make the edits.
 pub fn ChangeSets.mark_published(

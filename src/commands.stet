@@ -135,5 +135,14 @@ pub fn run(edit state: State, edit session: Session, command: Command, now: Mome
       count = staging.undo(edit state, session.change_id(), pages)
       reply.ok("removed {count.with_noun("step", "steps")}")
     }
+    :transfer(pages, to) => {
+      sent = staging.transfer(edit state, session.change_id(), to, pages)
+      plan = state.plan(to)
+      lines = sent.map(page => reply.step_line(page, plan.steps[page]))
+      reply.ok(
+        "transferred {sent.size.with_noun("step", "steps")} to change set {to}",
+        lines + review.problems(state, to, plan, sent),
+      )
+    }
   }
 }

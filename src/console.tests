@@ -1,5 +1,6 @@
 // A console with no network and no disk, for the tests of the commands.
 import server/saved_state
+import ./change_sets { StepClashes }
 import ./clashes { Clashes }
 import ./commands
 import ./protocol
@@ -46,6 +47,7 @@ pub fn TestConsole.send(edit self, line: Str) -> Text {
     match refusal {
       Rejection(reason) => reply.rejected(reason)
       Clashes(clashes) => reply.clashed(clashes)
+      StepClashes(clashes) => reply.steps_clashed(clashes)
     }
   }
 

@@ -70,6 +70,7 @@ test "a mistake doesn't end the session, and QUIT does" {
     expect send("ann", "\r\nDANCE").starts_with("ERR unknown_command ")
     expect send("ann", "PUT /a {"x".repeat(200_000)}").starts_with("ERR too_long ")
     expect send("ann", "help\r").contains("help TREE [folder/] ")
+    expect send("ann", "HELP").contains("\nhelp TRANSFER page|folder/* number ")
 
     last = write_bytes("ann", "QUIT\n", 1s)
     expect last.bytes() == "OK goodbye\n" and last.is_closed()

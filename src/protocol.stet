@@ -29,6 +29,7 @@ pub type Command =
   | publish(code: Text)
   | stage(Instruction)
   | undo(Pages)
+  | transfer(pages: Pages, to: ChangeId)
 
 table Verb  | arguments: Str              | purpose: Str {
   tree      | "[folder/]"                 | "list a folder's pages and folders"
@@ -47,6 +48,7 @@ table Verb  | arguments: Str              | purpose: Str {
   merge     | "page page"                 | "stage the merging of the first page into the second"
   retire    | "page|folder/* [page|GONE]" | "stage a retirement, or choose its successor"
   undo      | "page|folder/*"             | "remove staged steps"
+  transfer  | "page|folder/* number"      | "hand staged steps to another open change set"
   review    | ""                          | "show what publishing would do, and what's in the way"
   publish   | "code"                      | "publish the change set, with the code from its review"
   report    | "number"                    | "print a published change set's edits again"
@@ -127,6 +129,7 @@ fn parse_words(words: [Str]) -> Request {
       :command(:stage(:retire(parse_pages(pages), successor)))
     }
     (:undo, [pages]) => :command(:undo(parse_pages(pages)))
+    (:transfer, [pages, number]) => :command(:transfer(parse_pages(pages), parse_change_id(number)))
     (:review, []) => :query(:review)
     (:publish, [code]) => :command(:publish(code))
     (:report, [number]) => :query(:report(parse_change_id(number)))

@@ -10,6 +10,8 @@ test "a malformed line is told what's wrong" {
   expect parse("MOVE /a/* /b/") fails :usage
   expect parse("MOVE /a /b PLEASE") fails :usage
   expect parse("MOVE /a/* /b/* TAKEOVER") fails :bad_address
+  expect parse("TRANSFER /a") fails :usage
+  expect parse("TRANSFER /a /b") fails :usage
   expect parse("RESUME 99999999999999999999") fails :usage
 }
 

@@ -19,6 +19,7 @@ pub table Rejection | explanation: Str {
   not_open          | "that change set isn't open; see CHANGES"
   no_match          | "there's no page there that this would apply to"
   same              | "a page can't be its own destination or successor"
+  same_change_set   | "that's the change set that you're working in"
   not_published     | "that change set hasn't been published; see CHANGES"
   changed           | "that code isn't from an up-to-date review; REVIEW again"
   too_large         | "the change set affects too many links and redirects; split it"
@@ -30,6 +31,7 @@ pub fn Rejection.word(self) -> Str {
   match self {
     :bad_index => "bad_address"
     :other_index => "taken"
+    :same_change_set => "same"
     else => @name
   }
 }

@@ -1,6 +1,7 @@
 // A reply is any number of lines of data, and then one line that begins with OK or ERR. A line of
 // data begins with a lower-case word, so it can't be taken for the last line.
 import ./address { Address }
+import ./change_sets { StepClashes }
 import ./clashes { Clashes }
 import ./directory { Directory, Entry }
 import ./plan { Step }
@@ -24,6 +25,13 @@ pub fn clashed(clashes: Clashes) -> Text {
   for clash in clashes.all { reply.add("clash {clash.page} {clash.address}\n") }
 
   reply + "ERR clash those pages can't have those aliases; move or merge pages first\n"
+}
+
+pub fn steps_clashed(clashes: StepClashes) -> Text {
+  var reply = ""
+  for (page, step) in clashes.steps { reply.add("{step_line(page, step)}\n") }
+
+  reply + "ERR clash the other change set already has those steps; UNDO them there, or yours here\n"
 }
 
 // The line for an address. A former address's is its line in the redirect table.

@@ -80,6 +80,25 @@ pub spec fn stages_only(
 pub fn undo(edit state: State, id: ChangeId, pages: Pages) -> Size {
   claim state.change_sets.has_no_new_steps(old state.change_sets)
 
+  matching = staged_pages(state, id, pages)
+  for page in matching { state.change_sets.unstage(id, page) }
+
+  matching.size
+}
+
+// Hands the steps that `undo` would remove to another change set. Returns their pages, in order.
+pub fn transfer(edit state: State, from: ChangeId, to: ChangeId, pages: Pages) -> List<Address> {
+  state.change_sets.check_open(from)
+  state.change_sets.check_open(to)
+  if from == to { fail Rejection.same_change_set }
+
+  matching = staged_pages(state, from, pages)
+  state.change_sets.transfer(from, to, matching)
+  matching
+}
+
+// Those of the pages that have a step, in order. It fails if there are none.
+fn staged_pages(state: State, id: ChangeId, pages: Pages) -> List<Address> {
   matching = state.plan(id).steps.keys().filter(page => match pages {
     :one(named) => page == named
     :under(folder) => page.starts_with(folder)
@@ -90,9 +109,7 @@ pub fn undo(edit state: State, id: ChangeId, pages: Pages) -> Size {
     fail Rejection.no_match
   }
 
-  for page in matching { state.change_sets.unstage(id, page) }
-
-  matching.size
+  matching
 }
 
 // A wildcard never overrides what an editor has already decided for a page.

@@ -8,6 +8,7 @@ import server/config
 import server/listener
 import server/rules
 import server/saved_state
+import ./change_sets { StepClashes }
 import ./clashes { Clashes }
 import ./commands
 import ./href { Host }
@@ -120,6 +121,7 @@ fn save(edit session: Session, command: Command) -> Text {
       explanation = match refusal {
         Rejection(reason) => reply.rejected(reason)
         Clashes(clashes) => reply.clashed(clashes)
+        StepClashes(clashes) => reply.steps_clashed(clashes)
       }
 
       return (explanation, copy session)

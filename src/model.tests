@@ -315,24 +315,82 @@ fn Model.retire_folder(self, edit draft: Draft, edit console: TestConsole, edit 
   for page in pages { @intend(edit draft, page, fate) }
 }
 
+// The addresses of the steps that a page or a wildcard stands for, in order.
+fn Draft.matching(self, pages: Str) -> List<Text> {
+  @intents.keys().sorted().filter(address => {
+    if pages.strip_suffix("*") is some(folder) {
+      address.starts_with(folder)
+    } else {
+      address == pages
+    }
+  })
+}
+
+fn Model.is_alias(self, address: Str) -> Bool {
+  @living_at(address) is some(page) and @homes[page] != address
+}
+
 fn Draft.undo(edit self, model: Model, edit console: TestConsole, pages: Str) {
-  if not @intents.has(pages)
-      and model.living_at(pages) is some(page)
-      and model.homes[page] != pages {
+  removed = @matching(pages)
+  if removed.is_empty() and model.is_alias(pages) {
     expect console.rejection("UNDO {pages}") == "no_page"
     return
   }
 
-  size = @intents.size
-  @intents.retain((address, _) => {
-    if pages.strip_suffix("*") is some(folder) {
-      not address.starts_with(folder)
-    } else {
-      address != pages
-    }
-  })
+  @intents.retain((address, _) => not removed.has(address))
+  expect_steps(console.send("UNDO {pages}"), "removed", removed.size)
+}
 
-  expect_steps(console.send("UNDO {pages}"), "removed", size - @intents.size)
+// Each intent goes across with all that has happened since it was staged. Returns how it went.
+fn Draft.transfer(
+  edit self,
+  edit other: Draft,
+  model: Model,
+  edit console: TestConsole,
+  pages: Str,
+) -> Text {
+  (line, sent) = ("TRANSFER {pages} {other.number}", @matching(pages))
+  if sent.is_empty() {
+    expect console.rejection(line) == if model.is_alias(pages) { "no_page" } else { "no_match" }
+    return "nothing to transfer"
+  }
+
+  response = console.send(line)
+  clashing = sent.filter(address => other.intents.has(address))
+  if not clashing.is_empty() {
+    expect response.starts_with("{other.step_lines(clashing)}ERR clash ")
+    return "transfer clash"
+  }
+
+  has_stale = @stale_steps(model).any(address => sent.has(address))
+  for address in sent { other.intents[address] = @intents[address] }
+
+  @intents.retain((address, _) => not sent.has(address))
+
+  console.run("RESUME {other.number}")
+  problems = lines_of(console.send("REVIEW"), ["problem"])
+    .filter(problem => sent.has(problem.words().list()[1]))
+  console.run("RESUME {@number}")
+  expect response
+    == other.step_lines(sent)
+      + problems.map(problem => "{problem}\n").join("")
+      + "OK transferred {sent.size.with_noun("step", "steps")} to change set {other.number}"
+  if has_stale { "stale step transferred" } else { "transfer" }
+}
+
+fn Draft.step_lines(self, pages: [Text]) -> Text {
+  pages
+    .map(address => {
+      intent = @intents[address]
+      named = intent.named.join(" ")
+      match intent.fate {
+        :move(_, _) => "move {named}\n"
+        :merge(_) => "merge {named}\n"
+        :replace(_) | :undecided => "retire {named}\n"
+        :gone => "retire {named} GONE\n"
+      }
+    })
+    .join("")
 }
 
 fn expect_steps(response: Str, verb: Str, count: Int) {
@@ -566,6 +624,8 @@ fn Run.play_round(edit self) {
   step_count = if draft.intents.is_empty() { 1 + @rng.below(4) } else { @rng.below(2) }
   for _ in 0..step_count { @model.stage(edit draft, edit @console, edit @rng) }
 
+  if not @drafts.is_empty() and @rng.below(4) == 0 { @transfer(edit draft) }
+
   ready_review = @review(edit draft)
   if @rng.below(3) == 0 {
     @drafts.push(draft)
@@ -576,12 +636,20 @@ fn Run.play_round(edit self) {
   }
 }
 
+fn Run.transfer(edit self, edit draft: Draft) {
+  pages = pick(edit @rng, draft.intents.keys() + ["/*", "/a/*", "/b/*", "/c"])
+  at = @rng.below(@drafts.size)
+  @seen.increment(draft.transfer(edit @drafts[at], @model, edit @console, pages))
+}
+
 // Returns the review if the change set is ready.
 fn Run.review(edit self, edit draft: Draft) -> Text? {
   review = @console.send("REVIEW")
   stale_steps = draft.stale_steps(@model)
   is_ready = stale_steps.is_empty() and @model.may_publish(draft.fates())
   expect review.contains("\nOK ready") == is_ready
+  expect lines_of(review, ["move", "merge", "retire"])
+    == draft.step_lines(draft.matching("/*")).lines().map(line => copy line)
   expect stale_steps.all(address => review.contains("\nproblem {address} "))
   if stale_steps.is_empty() { @model.expect_questions(draft.fates(), review) }
   for line in lines_of(review, ["problem"]) { @seen.increment("problem {line.words().list()[2]}") }
@@ -663,6 +731,8 @@ test "the console agrees with the model, and the runs reach enough to show it" {
   expect seen["published"] > 1_000
   expect seen["published late"] > 50 and seen["outdated code"] > 50
   expect seen["retirement held back"] > 5
+  expect seen["transfer"] > 50 and seen["transfer clash"] > 50
+  expect seen["stale step transferred"] > 5 and seen["nothing to transfer"] > 5
   for word in edit_words { expect seen[word] > 50 }
   for reason in [
     "not_live", "occupied", "contested", "takeover", "no_successor", "successor_leaves", "stale",

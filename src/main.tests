@@ -291,6 +291,93 @@ test "whatever fails, a publication is saved whole or not at all, and a confirme
   })
 }
 
+// The lines for a change set's steps. RESUME is a write, so it waits for any save that's going on.
+fn steps_in(connection: Str, number: Int) -> List<Text> {
+  run_script(connection, "RESUME {number}")
+  send(connection, "REVIEW")
+    .lines()
+    .filter(line => line.cut(' ').0 is "move" | "merge" | "retire")
+    .map(line => copy line)
+}
+
+test "a transfer outlasts a restart, with its TAKEOVER" {
+  with_server(() => {
+    run_script("ann", "PUT /astro/ Astronomy\nPUT /physics/ Physics")
+    run_script("ann", "OPEN Later\nMOVE /physics/ /science/")
+    run_script("ann", "OPEN Now\nMOVE /astro/ /physics/ TAKEOVER\nTRANSFER /* 1")
+    power_loss()
+    start([])
+
+    sign_in("bob")
+    expect send("bob", "TRANSFER /astro/ 1").starts_with("ERR no_change_set ")
+    expect send("bob", "CHANGES") == "open 1 ann 2 Later\nopen 2 ann 0 Now\nOK 2 change sets"
+    run_script("bob", "RESUME 1")
+    review = send("bob", "REVIEW")
+    expect review.contains("\ntakeover /physics/ ") and review.contains("\nOK ready; ")
+  })
+}
+
+test "when two editors transfer steps for one page to the same change set, one is refused" {
+  with_server(() => {
+    sign_in("bob")
+    run_script("ann", "PUT /a A\nPUT /b B\nOPEN Shared\nOPEN Ann's\nMOVE /a /x\nRETIRE /b")
+    run_script("bob", "OPEN Bob's\nMOVE /a /y")
+    replies =
+      simulate(only: [], () => tasks.map(["ann", "bob"], editor => send(editor, "TRANSFER /* 1")))
+
+    steps = [1, 2, 3].map(number => steps_in("ann", number))
+    if replies[0].ends_with("\nOK transferred 2 steps to change set 1") {
+      expect replies[1].starts_with("move /a /x\nERR clash ")
+      expect steps == [["move /a /x", "retire /b"], [], ["move /a /y"]]
+    } else {
+      expect replies[0].starts_with("move /a /y\nERR clash ")
+      expect steps == [["move /a /y"], ["move /a /x", "retire /b"], []]
+    }
+  })
+}
+
+test "when a transfer races the publication of either change set, one is refused" {
+  with_server(() => {
+    sign_in("bob")
+    run_script("ann", "PUT /a A\nPUT /b B\nPUT /c C\nOPEN Later\nMOVE /a /x")
+    run_script("ann", "OPEN Now\nMOVE /b /y\nMOVE /c /z")
+    (published, other) = each((1, 2), (2, 1))
+    before = [1, 2].map(number => steps_in("bob", number))
+    run_script("bob", "RESUME {published}")
+    requests: List<(Text, Text)> = [
+      ("ann", "TRANSFER /b 1"),
+      ("bob", publish_line(send("bob", "REVIEW"))),
+    ]
+    replies = simulate(only: [], () => tasks.map(requests, ((editor, line)) => send(editor, line)))
+    if replies[0].starts_with("ERR not_open ") {
+      expect replies[1].starts_with(before[published - 1].join("\n") + "\nredirect ")
+      expect steps_in("ann", other) == before[other - 1]
+    } else {
+      expect replies[1].starts_with("ERR changed ")
+      expect steps_in("ann", 1) == ["move /a /x", "move /b /y"]
+      expect steps_in("ann", 2) == ["move /c /z"]
+    }
+  })
+}
+
+test "whatever fails, a transfer's steps all go across or none do, and a confirmed one is kept" {
+  with_server(() => {
+    run_script("ann", "PUT /a A\nPUT /b B\nPUT /c C\nOPEN Later\nRETIRE /c GONE")
+    run_script("ann", "OPEN Now\nMOVE /a /x\nMERGE /b /a")
+    reply = simulate(() => send("ann", "TRANSFER /* 1"))
+
+    sign_in("bob")
+    steps = [1, 2].map(number => steps_in("bob", number))
+    if steps[1].is_empty() {
+      expect not reply.starts_with("ERR not_saved")
+      expect steps[0] == ["move /a /x", "merge /b /a", "retire /c GONE"]
+    } else {
+      expect not reply.contains("OK transferred")
+      expect steps == [["retire /c GONE"], ["move /a /x", "merge /b /a"]]
+    }
+  })
+}
+
 // The tests' console has no store behind it, so only this meets the limit on the size of a key.
 test "the longest link can be rewritten between the longest addresses, and saved" {
   with_server(() => {

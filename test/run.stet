@@ -1,6 +1,6 @@
-// Runs the built server on real sockets and a real disk. It publishes a change set of the most
-// steps allowed and one that diverts the most referrers, fills the site with aliases, kills the
-// server, and checks that all of that is still there.
+// Runs the built server on real sockets and a real disk. It transfers and publishes a change set
+// of the most steps allowed, publishes one that diverts the most referrers, fills the site with
+// aliases, kills the server, and checks that all of that is still there.
 import exec
 import net
 import settings
@@ -110,7 +110,10 @@ fn main() {
 
   var editor = sign_in(port)
   _ = editor.send("OPEN The merger")
+  _ = editor.send("OPEN A draft")
   check_count(editor.send("MOVE /astro/* /physics/sky/*"), "move", page_count)
+  check_count(editor.send("TRANSFER /* 1"), "move", page_count)
+  _ = editor.send("RESUME 1")
   published = editor.publish()
   check_count(published, "rewrite", page_count * links_per_page)
   check_count(published, "redirect", page_count)
@@ -126,7 +129,7 @@ fn main() {
   editor = sign_in(port)
   check_count(editor.send("REDIRECTS"), "redirect", page_count + takeover_count)
   check_count(editor.send("REPORT 1"), "rewrite", page_count * links_per_page)
-  check_count(editor.send("REPORT 2"), "divert", takeover_count * referrers_per_address)
+  check_count(editor.send("REPORT 3"), "divert", takeover_count * referrers_per_address)
   check_count(editor.send("SHOW /physics/sky/0"), "from", links_per_page)
   check_count(editor.send("SHOW /arts/{folder_count - 1}/"), "alias", 2)
   if exec.stop(restarted, :term, 20s) is not :exited(0) { panic("the server didn't stop cleanly") }

@@ -76,6 +76,17 @@ pub spec fn ChangeSets.has_no_new_steps(self, earlier: ChangeSets) -> Bool {
   }
 }
 
+// A page's step in `id`, or its lack of one, is just what it had earlier in `source`.
+pub spec fn ChangeSets.has_step_of(
+  self,
+  earlier: ChangeSets,
+  source: ChangeId,
+  id: ChangeId,
+  page: Address,
+) -> Bool {
+  @steps.row((id, page)) == earlier.steps.row((source, page))
+}
+
 // The steps are in order of address.
 pub fn ChangeSets.plan(self, id: ChangeId, index_name: IndexName?) -> Plan {
   claim succeeds == @open.has(id)
@@ -126,6 +137,25 @@ pub fn ChangeSets.unstage(edit self, id: ChangeId, page: Address) { @steps.remov
 // Hands these pages' steps to another change set. Each keeps its count of publications, since
 // nobody has looked at it again, so one that's stale stays stale.
 pub fn ChangeSets.transfer(edit self, from: ChangeId, to: ChangeId, pages: [Address]) {
+  proved require from != to
+
+  claim if fails { identical(self, old self) }
+  claim if succeeds {
+    every page in pages { (old self).step(to, page) is none }
+  }
+
+  claim if succeeds {
+    every id: ChangeId {
+      every page: Address {
+        if id == from and pages.has(page) {
+          @step(id, page) is none
+        } else {
+          @has_step_of(old self, if id == to and pages.has(page) { from } else { id }, id, page)
+        }
+      }
+    }
+  }
+
   clashing = pages.filter_map(page => @steps.get((to, page)).map(staged => (page, staged.step)))
   if not clashing.is_empty() { fail StepClashes { steps: clashing } }
   if @step_count(to) + pages.size > max_steps { fail Rejection.full }

@@ -23,11 +23,15 @@ pub fn run(edit state: State, edit session: Session, command: Command, now: Mome
           + "OK published change set {published.id}\n"
   }
 
-  // No command stages a step that its editor didn't ask for, such as a takeover or GONE.
+  // No command stages a step that its editor didn't ask for, such as a takeover or GONE. TRANSFER
+  // only changes which change set has a step.
   claim if succeeds {
     if command is :stage(instruction) {
       old session.selected is some(id)
         and staging.stages_only(old state.change_sets, state.change_sets, id, instruction)
+    } else if command is :transfer(pages, to) {
+      old session.selected is some(id)
+        and staging.transfers_exactly(old state.change_sets, state.change_sets, id, to, pages)
     } else {
       state.change_sets.has_no_new_steps(old state.change_sets)
     }

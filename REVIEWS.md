@@ -52,3 +52,44 @@ Each was tried, and none breaks a written rule.
 - Eight editors publishing to one address at once, each twice. Sixty kills during 10,000-step transfers and publications.
 - Each data file cut short, the folder replaced while in use or reached through a link, a second server on it, and data from two earlier versions.
 - A site of 420,000 addresses, 980,000 links and 499,000 referrers. No command took over 3 s, and memory stayed under 500 MB.
+
+## 2027-01-08, second review, at c179a61
+
+The code is the same as above, so those two bugs still stand. This review looked elsewhere.
+
+### Bugs
+
+**1. When many moves have one well-linked destination, `REVIEW` takes minutes, and a refused `PUBLISH` holds up everyone's writes for as long.** An editor's script can do this by sending `MOVE` for `MERGE`, or by giving a folder as the destination, as one does with `mv`. On a fresh site:
+
+    PUT /news/ News
+    PUT /p/N P              (for N from 0 to 99,999)
+    LINKS /p/N /news/       (the same)
+    PUT /astro/N N          (for N from 0 to 4,999)
+    OPEN Wrong
+    MOVE /astro/N /news/    (the same)
+    REVIEW
+    PUBLISH x
+
+- Right: the same replies, within seconds. This is a tenth of the links allowed and half of the steps. README.md says that the largest publication holds up other editors' writes for about five seconds. On this site, `MOVE /news/ /n/` is reviewed in 0.3 s, with all 100,000 links rewritten.
+- Seen: `REVIEW` took 144 s to say `OK not ready: 5,000 problems and 0 questions`. `PUBLISH` took 139 s to say `ERR blocked`, and another editor's `RESUME` waited two minutes for it. With 1,000 moves they took 31 s and 34 s, and another editor's `PUT` waited 33 s. No answer was wrong, and nothing was lost.
+
+### For the owner to decide
+
+Each was tried, and none breaks a written rule.
+
+1. **Another problem hides `stale`, and following its advice moves the wrong page.** With `/a` Admissions, `/z` Zoology and `FORMER /old GONE`, stage `MOVE /a /old`. Elsewhere publish `MOVE /a /m` with `MOVE /z /a TAKEOVER`. The first review's only problem says `MOVE with TAKEOVER to take it`. Doing so publishes Zoology at `/old`, and the editor never sees `stale`. NOTES.md gives this order. Should `stale` come first?
+2. **A rewrite respells the part of a link that didn't have to change.** When `/d/p` moves to `/e/p`, its link `C%2B%2B%3Bv2.pdf` becomes `../d/C++;v2.pdf`. Likewise `%27` becomes `'`, `%26` becomes `&`, and `thumb/https://o.org/x.png` loses a slash. NOTES.md calls these the same address, but some web servers don't, and a bare `'` or `&` can break the HTML that it's pasted into.
+3. **Some working links aren't counted, so their page is retired with no question.** `RETIRE /a` is ready despite links to `/a;jsessionid=1` and `https://universität.example/a`. `--host` refuses that name, and giving its `xn--` form doesn't match the link. It refuses a name with an underscore too.
+4. **A space in `PUT`'s address silently records another page.** `PUT /docs/annual report.pdf Annual report` and `PUT /docs/annual budget.pdf Budget` both get `OK saved /docs/annual`, and leave one page, whose address is never forgotten. Only NOTES.md mentions `%20`, and only for hrefs.
+5. **A wildcard misses a page that's added later.** Stage `MOVE /astro/* /physics/*`, and then `PUT /astro/b B`. It's published with `/astro/b` left behind, and no line says so.
+6. **Whether staging warns of a contest depends on the alphabet.** After `MOVE /z /n`, `MOVE /a /n` gets no `problem` line. The review does have one.
+7. **A flat folder of over 10,000 pages can't be staged by a wildcard.** It gets `ERR full`, and no wildcard names part of it. The extra pages have to go first, one command each.
+8. **A large import stops partway if its client sends everything before it reads.** Of 30,000 pages with their links (22 MB), 4,520 were saved, and the connection was closed a minute later. The client's send succeeded, and only its read failed. 10,000 pages were fine. Should README.md say to read while sending?
+
+### Tried, with nothing found
+
+- 4,030 random sessions, with about 41,000 publications, 15,000 transfers and 2,000 kills. This model worked out each step from the command, and knew pages by title. It checked wildcards, `UNDO`, successors, rule 7 and `TREE`, and stayed clear of the first review's bugs.
+- 55,000 generated hrefs on a moving page, with escaped dots, repeated slashes, colons, queries and fragments, against a separate resolver. Unicode spaces in addresses, and invisible marks in titles.
+- Eight editors mixing good writes with ones that are refused at the 10,001st step, reading their writes on other connections, and then a kill. An `INDEX` that's one address over the limit.
+- A disk that refuses writes during `PUBLISH` and then recovers, SIGTERM during a long one, a half-closed connection, and the sign-in and unfinished-line timeouts in real time.
+- A million links between addresses of nearly 1,000 bytes, and a restart. `SHOW` of the page that they all lead to took 24 s and 6.6 GB, and other editors could still read.

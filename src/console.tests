@@ -35,6 +35,24 @@ pub fn indexed_site(script: Str = "") -> TestConsole {
     """)
 }
 
+// Change set 1 has these steps, and since then another has moved Admissions from /a to /m, and
+// Zoology from /z to /a.
+pub fn after_zoology_takes_a(steps: Str) -> TestConsole {
+  var console = console_after("""
+    PUT /a Admissions
+    PUT /b Apply
+    PUT /z Zoology
+    PUT /p Home
+    LINKS /p /b
+    FORMER /old GONE
+    OPEN One
+    {steps}
+    """)
+  _ = console.publish("MOVE /a /m\nMOVE /z /a TAKEOVER")
+  console.run("RESUME 1")
+  console
+}
+
 pub fn TestConsole.run(edit self, script: Str) {
   for line in script.lines() {
     expect @send(line).lines().last() is some(last) and last.starts_with("OK")

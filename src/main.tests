@@ -223,6 +223,22 @@ test "when two editors publish clashing change sets at once, one is refused" {
   })
 }
 
+test "a successor that's named as a second page is sent to its new address is never that page" {
+  with_server(() => {
+    sign_in("bob")
+    run_script("ann", "PUT /a A\nPUT /b B\nPUT /c C\nOPEN Shared\nMOVE /c /n")
+    run_script("bob", "RESUME 1")
+    requests: List<(Text, Text)> = [("ann", "MERGE /b /n"), ("bob", "MOVE /a /n")]
+    replies = simulate(only: [], () => tasks.map(requests, ((editor, line)) => send(editor, line)))
+    if replies[0] == "merge /b /c\nOK staged 1 step" {
+      expect steps_in("ann", 1) == ["move /a /n", "merge /b /c", "move /c /n"]
+    } else {
+      expect replies[0].starts_with("move /a /n\nmove /c /n\nERR ambiguous ")
+      expect steps_in("ann", 1) == ["move /a /n", "move /c /n"]
+    }
+  })
+}
+
 test "when INDEX races a publication that it would clash with, one is refused" {
   with_server(() => {
     sign_in("bob")

@@ -1,4 +1,4 @@
-import ./console { console_after, indexed_site, publish_line, TestConsole }
+import ./console { after_zoology_takes_a, console_after, indexed_site, publish_line, TestConsole }
 
 fn with_change_set() -> TestConsole {
   console_after("""
@@ -96,6 +96,60 @@ test "a step can't name a page by an alias, even one that it's about to have or 
   }
 
   expect console.send("MERGE /x /n/") == "merge /x /physics/\nOK staged 1 step"
+}
+
+// ## Naming a successor by its new address
+
+test "the destination of a stale move names no successor" {
+  var console = after_zoology_takes_a("MOVE /a /n")
+  expect console.send("MERGE /b /n").starts_with("move /a /n\nERR ambiguous ")
+
+  console.run("UNDO /a\nMOVE /m /n")
+  expect console.send("MERGE /b /n") == "merge /b /m\nOK staged 1 step"
+  line = console.approve()
+  published = console.send(line).lines()
+  expect published.has("rewrite /p /b /n") and published.has("redirect /b /n")
+}
+
+test "nor does the destination of a move whose page has left, but a present address does" {
+  var console = after_zoology_takes_a("MOVE /z /n\nMOVE /a /p")
+  expect console.send("MERGE /b /n").starts_with("move /z /n\nERR ambiguous ")
+  expect console.send("MERGE /b /p") == "merge /b /p\nOK staged 1 step"
+}
+
+test "the destination of two moves names no successor, and that's the first reason given" {
+  var console = console_after("PUT /a A\nPUT /b B\nPUT /c C\nPUT /d/x X")
+  console.run("OPEN One\nMOVE /c /n\nMOVE /a /n")
+  for line in [
+    "RETIRE /b /n",
+    "RETIRE /d/* /n",
+    "MERGE /a /n",
+    "MERGE /nowhere /n",
+    "RETIRE /nowhere/* /n",
+  ] {
+    response = console.send(line)
+    expect response.starts_with("move /a /n\nmove /c /n\nERR ambiguous ")
+    expect response.ends_with(" present address")
+  }
+
+  expect console.send("CHANGES") == "open 1 ann 2 One\nOK 1 change set"
+
+  console.run("RETIRE /d/x /c\nUNDO /a")
+  expect console.send("RETIRE /b /n") == "retire /b /c\nOK staged 1 step"
+  console.run("MOVE /a /n")
+  expect console.send("REVIEW").lines().has("retire /b /c")
+}
+
+test "a destination that another move claims as an alias names no successor" {
+  var console = console_after("PUT /a A\nPUT /b B\nPUT /c C\nINDEX index.html")
+  console.run("OPEN One\nMOVE /a /n/\nMOVE /c /n/index.html")
+  expect console.send("MERGE /b /n/")
+    .starts_with("move /a /n/\nmove /c /n/index.html\nERR ambiguous ")
+  expect console.rejection("MERGE /b /n") == "no_page"
+
+  // A move to /n contests an alias of /n/, but doesn't claim /n/ itself.
+  console.run(each("UNDO /c", "MOVE /c /n"))
+  expect console.send("MERGE /b /n/") == "merge /b /a\nOK staged 1 step"
 }
 
 // ## Transfers

@@ -28,7 +28,7 @@ pub fn run(edit state: State, edit session: Session, command: Command, now: Mome
   claim if succeeds {
     if command is :stage(instruction) {
       old session.selected is some(id)
-        and staging.stages_only(old state.change_sets, state.change_sets, id, instruction)
+        and staging.stages_only(old state, state.change_sets, id, instruction)
     } else if command is :transfer(pages, to) {
       old session.selected is some(id)
         and staging.transfers_exactly(old state.change_sets, state.change_sets, id, to, pages)

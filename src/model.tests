@@ -278,11 +278,51 @@ fn Model.stage_page(self, edit draft: Draft, edit console: TestConsole, edit rng
 fn Model.name_for(self, draft: Draft, page: Page) -> Text {
   if draft.intents.get(@homes[page])?.fate is some(:move(to, _))
       and @living_at(to) is none
-      and draft.intents.count((_, intent) => intent.fate is :move(other, _) and other == to) == 1 {
+      and not draft.is_ambiguous(self, to) {
     return to
   }
 
   @homes[page]
+}
+
+// The steps that would give a page this address, even as an alias, in order.
+fn Draft.claimants(self, model: Model, address: Str) -> List<Text> {
+  @matching("/*")
+    .filter(from => @intents[from].fate is :move(to, _) and model.spots(to).has(address))
+}
+
+fn Draft.is_ambiguous(self, model: Model, destination: Str) -> Bool {
+  [only] = @claimants(model, destination) else return true
+  @stale_steps(model).has(only)
+}
+
+// Names a successor by any move's destination, whatever has become of it. Returns how it went.
+fn Model.name_by_destination(
+  self,
+  edit draft: Draft,
+  edit console: TestConsole,
+  edit rng: random.Rng,
+) -> Text {
+  moves = draft.intents.values().filter(intent => intent.fate is :move(_, _))
+  if moves.is_empty() { return "no destination" }
+  (mover, page) = (pick(edit rng, moves), pick(edit rng, @homes.keys()))
+  (name, is_merge) = (mover.named[1], rng.below(2) == 0)
+  response = console.send("{if is_merge { "MERGE" } else { "RETIRE" }} {@homes[page]} {name}")
+  if @living_at(name) is none and draft.is_ambiguous(self, name) {
+    claimants = draft.claimants(self, name)
+    expect response.starts_with("{draft.step_lines(claimants)}ERR ambiguous ")
+    return if claimants.size == 1 { "stale destination" } else { "contested destination" }
+  }
+
+  successor = @living_at(name) else mover.page
+  if @is_alias(name) or successor == page {
+    expect response.starts_with(if @is_alias(name) { "ERR no_page " } else { "ERR same " })
+    return "unfit destination"
+  }
+
+  expect_steps(response, "staged", 1)
+  @intend(edit draft, page, if is_merge { :merge(successor) } else { :replace(successor) })
+  "named by destination"
 }
 
 fn Model.pages_under(self, folder: Str) -> List<Page> {
@@ -624,6 +664,10 @@ fn Run.play_round(edit self) {
   step_count = if draft.intents.is_empty() { 1 + @rng.below(4) } else { @rng.below(2) }
   for _ in 0..step_count { @model.stage(edit draft, edit @console, edit @rng) }
 
+  if @rng.below(4) == 0 {
+    @seen.increment(@model.name_by_destination(edit draft, edit @console, edit @rng))
+  }
+
   if not @drafts.is_empty() and @rng.below(4) == 0 { @transfer(edit draft) }
 
   ready_review = @review(edit draft)
@@ -733,6 +777,8 @@ test "the console agrees with the model, and the runs reach enough to show it" {
   expect seen["retirement held back"] > 5
   expect seen["transfer"] > 50 and seen["transfer clash"] > 50
   expect seen["stale step transferred"] > 5 and seen["nothing to transfer"] > 5
+  expect seen["named by destination"] > 50
+  expect seen["stale destination"] > 5 and seen["contested destination"] > 5
   for word in edit_words { expect seen[word] > 50 }
   for reason in [
     "not_live", "occupied", "contested", "takeover", "no_successor", "successor_leaves", "stale",

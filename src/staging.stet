@@ -39,20 +39,36 @@ pub spec fn Instruction.asks_for(self, page: Address, step: Step) -> Bool {
   }
 }
 
-// Whether the instruction names this successor, by its address or the one that its step moves it
-// to.
-pub spec fn Instruction.chooses(self, successor: Address, its_step: Step?) -> Bool {
+// Whether the successor that the instruction names can only be this page.
+pub spec fn Instruction.chooses(self, successor: Address, state: State, id: ChangeId) -> Bool {
   self is :merge(_, name) | :retire(_, :page(name))
-    and (name == successor or (its_step is some(:move(to, _)) and name == to))
+    and if state.directory.is_live(name) {
+      successor == name
+    } else {
+      is_only_arrival(state, id, successor, name)
+    }
+}
+
+// The page is moving there by a step that isn't stale, and no other is staged to have that address.
+pub spec fn is_only_arrival(state: State, id: ChangeId, page: Address, address: Address) -> Bool {
+  index_name = state.directory.index_name
+  state.change_sets.step(id, page) is some(:move(to, _))
+    and to == address
+    and not state.change_sets.is_stale(id, page, index_name)
+    and every other: Address {
+      if state.change_sets.step(id, other) is some(step) and step.claims(address, index_name) {
+        other == page
+      }
+    }
 }
 
 // Returns the steps that were staged.
 pub fn stage(edit state: State, id: ChangeId, instruction: Instruction) -> List<(Address, Step)> {
   claim if succeeds {
-    stages_only(old state.change_sets, state.change_sets, id, instruction)
+    stages_only(old state, state.change_sets, id, instruction)
   }
 
-  steps = steps_for(state, state.plan(id), instruction)
+  steps = steps_for(state, id, instruction)
   if steps.is_empty() { fail Rejection.no_match }
   for (page, step) in steps {
     if not state.directory.is_live(page) { fail Rejection.no_page }
@@ -65,18 +81,18 @@ pub fn stage(edit state: State, id: ChangeId, instruction: Instruction) -> List<
 
 // Each step that's new or different is in this change set, and the instruction asked for it.
 pub spec fn stages_only(
-  before: ChangeSets,
+  before: State,
   after: ChangeSets,
   id: ChangeId,
   instruction: Instruction,
 ) -> Bool {
   every any_id: ChangeId {
     every page: Address {
-      if after.step(any_id, page) is some(step) and before.step(any_id, page) != some(step) {
+      if after.step(any_id, page) is some(step) and before.change_sets.step(any_id, page) != some(step) {
         any_id == id
           and instruction.asks_for(page, step)
           and if step.successor() is some(successor) {
-            instruction.chooses(successor, before.step(id, successor))
+            instruction.chooses(successor, before, id)
           }
       }
     }
@@ -181,7 +197,7 @@ fn staged_pages(state: State, id: ChangeId, pages: Pages) -> List<Address> {
 }
 
 // A wildcard never overrides what an editor has already decided for a page.
-fn steps_for(state: State, plan: Plan, instruction: Instruction) -> List<(Address, Step)> {
+fn steps_for(state: State, id: ChangeId, instruction: Instruction) -> List<(Address, Step)> {
   claim if succeeds {
     every (page, step) in result { instruction.asks_for(page, step) }
   }
@@ -189,11 +205,12 @@ fn steps_for(state: State, plan: Plan, instruction: Instruction) -> List<(Addres
   claim if succeeds {
     every (_, step) in result {
       if step.successor() is some(successor) {
-        instruction.chooses(successor, plan.steps.get(successor))
+        instruction.chooses(successor, state, id)
       }
     }
   }
 
+  plan = state.plan(id)
   match instruction {
     :move(page, to, may_take_over) => {
       // Agreeing to a takeover doesn't cover a page that only gets the address later.

@@ -15,6 +15,7 @@ None.
 9. A page's aliases always lead to it, and the redirect table never has a line for one.
 10. All that's promised of a page's address holds for its aliases: none is forgotten, none is silently taken over, and a link through one still reaches the same page or its chosen successor.
 11. A transfer never loses, doubles or overwrites a step. Its steps all go across or none do, even in a crash.
+12. A successor that's named by its new address is the only page that's staged to have that address, by a move that isn't stale.
 
 ## Other rules
 - "Visitors' links" are every way that a visitor is known to reach a page: a link on a page that stays, a recorded link from another site, or a former address that redirects to it. A retired page with none of these is marked gone without a question.
@@ -39,7 +40,8 @@ None.
 - A leftover retirement of a page that's already gone still shows `break` lines, until it's undone.
 - A page needs `TAKEOVER` for any address that the console knows, even one that's being vacated in the same change set, except its own address, its aliases and those that it moved away from. An address from `FORMER` or a merged page doesn't count as its own. A wildcard can't take over, and nothing can take the address or an alias of a page that stays.
 - A former address can't be edited or given a new page directly. Move a page onto it with `TAKEOVER`.
-- A successor has to be a page that stays or moves. If it's merged or retired in the same change set, the editor has to choose again. It may be named by its new address, if no page or alias is there now.
+- A successor has to be a page that stays or moves. If it's merged or retired in the same change set, the editor has to choose again. It may be named by its new address, if no page or alias is there now. A step keeps the successor that it was staged with, whatever becomes of that move.
+- `ERR ambiguous` comes before `no_page` for the first page, `no_match` and `same`. A successor's address that moves claim only as an alias gets `no_page`.
 - Staging a page again replaces its step. A wildcard skips pages that have a step, except that `RETIRE folder/*` also answers those with no successor yet, and never retires the successor.
 - A step is stale, and has to be staged again or undone, once another publication has moved, merged or retired a page at an address that it names or claims, or moved one there. A page is at its aliases too.
 - A page takes in another when a publication merges a page into it, or retires one with it as the successor. That makes any retirement that's already staged for it stale, whether that has a successor, `GONE` or no answer. Its move or merge stays good, and so does a step that has it as the successor. Publications from before the console kept this record don't count.

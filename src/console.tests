@@ -9,6 +9,7 @@ import ./rejection { Rejection }
 import ./reply
 import ./review { Review }
 import ./session { Session }
+import ./staging { Ambiguity }
 import ./state { State }
 
 pub type TestConsole {
@@ -66,6 +67,7 @@ pub fn TestConsole.send(edit self, line: Str) -> Text {
       Rejection(reason) => reply.rejected(reason)
       Clashes(clashes) => reply.clashed(clashes)
       StepClashes(clashes) => reply.steps_clashed(clashes)
+      Ambiguity(ambiguity) => reply.ambiguous(ambiguity)
     }
   }
 

@@ -762,7 +762,7 @@ test "the console agrees with the model, and the runs reach enough to show it" {
   set_time_limit(120s)
   has_aliases = each(false, true)
   var seen = Map<Text, Int>()
-  for seed in 0..if has_aliases { 600 } else { 350 } {
+  for seed in 0..if has_aliases { 600 } else { 450 } {
     for event, count in play(u64(seed), has_aliases) { seen.get_or_insert(event, 0) += count }
   }
 

@@ -64,6 +64,21 @@ pub fn Plan.new(take steps: Map<Address, Step>, index_name: IndexName?) -> Plan 
   Plan { steps, index_name, arrivals }
 }
 
+// The moves that claim an address, with their pages, in the plan's order.
+pub fn Plan.moves_claiming(self, address: Address) -> List<(Address, Step)> {
+  claim every (page, step) in result { @steps.get(page) == some(step) }
+  claim every page, step in @steps {
+    result.has((page, step)) == step.claims(address, @index_name)
+  }
+
+  var moves = List<(Address, Step)>()
+  for page, step in @steps {
+    if step.claimed(@index_name).has(address) { moves.push((page, step)) }
+  }
+
+  moves
+}
+
 // Where a page's visitors belong afterwards, in the spec's words: at the same page or at its chosen
 // successor, wherever that is by then. It's none if the page is gone.
 pub spec fn Plan.promised(self, page: Address) -> Address? {

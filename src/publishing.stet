@@ -30,7 +30,9 @@ pub fn publish(edit state: State, session: Session, code: Str, now: Moment) -> R
 
   // That plan is what's staged in the editor's change set, and the editor sent that review's code.
   claim if succeeds {
-    session.selected == some(result.id) and result.is_of(was) and result.code() == code
+    session.selected == some(result.id)
+      and was.has_plan(result.id, result.plan)
+      and result.code() == code
   }
 
   claim if succeeds {

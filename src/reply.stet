@@ -6,6 +6,7 @@ import ./clashes { Clashes }
 import ./directory { Directory, Entry }
 import ./plan { Step }
 import ./rejection { Rejection }
+import ./staging { Ambiguity }
 
 pub spec fn listing(lines: [Text]) -> [u8] { lines.flat_map(line => "{line}\n".bytes) }
 
@@ -28,10 +29,17 @@ pub fn clashed(clashes: Clashes) -> Text {
 }
 
 pub fn steps_clashed(clashes: StepClashes) -> Text {
-  var reply = ""
-  for (page, step) in clashes.steps { reply.add("{step_line(page, step)}\n") }
+  step_listing(clashes.steps)
+    + "ERR clash the other change set already has those steps; UNDO them there, or yours here\n"
+}
 
-  reply + "ERR clash the other change set already has those steps; UNDO them there, or yours here\n"
+pub fn ambiguous(ambiguity: Ambiguity) -> Text {
+  step_listing(ambiguity.moves)
+    + "ERR ambiguous the move there is stale or contested; use the page's present address\n"
+}
+
+fn step_listing(steps: [(Address, Step)]) -> Text {
+  steps.map(((page, step)) => "{step_line(page, step)}\n").join("")
 }
 
 // The line for an address. A former address's is its line in the redirect table.

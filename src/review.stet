@@ -27,7 +27,7 @@ pub type Review {
 
 pub fn Review.new(state: State, id: ChangeId, hosts: [Host]) -> Review {
   claim if succeeds {
-    state.change_sets.open.has(id) and result.id == id and result.is_of(state)
+    state.change_sets.open.has(id) and result.id == id and state.has_plan(id, result.plan)
   }
 
   claim if succeeds { state.directory.has_room_for(result.plan) }
@@ -64,12 +64,6 @@ pub fn Review.new(state: State, id: ChangeId, hosts: [Host]) -> Review {
     relinks,
     effects,
   }
-}
-
-// The plan has exactly the steps that are staged in the change set, and the site's index name.
-pub spec fn Review.is_of(self, state: State) -> Bool {
-  @plan.index_name == state.directory.index_name
-    and every page: Address { @plan.steps.get(page) == state.change_sets.step(@id, page) }
 }
 
 pub fn Review.is_ready(self) -> Bool {

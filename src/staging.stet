@@ -21,6 +21,9 @@ pub type Instruction =
   | merge(page: Address, into: Address)
   | retire(pages: Pages, successor: Successor)
 
+// Why a successor can't be named by its new address: the moves that claim it, in order of page.
+pub data Ambiguity { moves: List<(Address, Step)> }
+
 // Whether an editor who gave this instruction asked for this kind of step for this page. A takeover
 // has to be asked for with that very page and address.
 pub spec fn Instruction.asks_for(self, page: Address, step: Step) -> Bool {
@@ -41,22 +44,20 @@ pub spec fn Instruction.asks_for(self, page: Address, step: Step) -> Bool {
 
 // Whether the successor that the instruction names can only be this page.
 pub spec fn Instruction.chooses(self, successor: Address, state: State, id: ChangeId) -> Bool {
-  self is :merge(_, name) | :retire(_, :page(name))
-    and if state.directory.is_live(name) {
-      successor == name
-    } else {
-      is_only_arrival(state, id, successor, name)
-    }
+  self is :merge(_, name) | :retire(_, :page(name)) and can_only_mean(state, id, name, successor)
 }
 
-// The page is moving there by a step that isn't stale, and no other is staged to have that address.
-pub spec fn is_only_arrival(state: State, id: ChangeId, page: Address, address: Address) -> Bool {
+// The page is at that address now. Or no page is, and this is the only one that's staged to have
+// it, by a move there that isn't stale.
+pub spec fn can_only_mean(state: State, id: ChangeId, name: Address, page: Address) -> Bool {
+  if state.directory.is_live(name) { return page == name }
+
   index_name = state.directory.index_name
   state.change_sets.step(id, page) is some(:move(to, _))
-    and to == address
+    and to == name
     and not state.change_sets.is_stale(id, page, index_name)
     and every other: Address {
-      if state.change_sets.step(id, other) is some(step) and step.claims(address, index_name) {
+      if state.change_sets.step(id, other) is some(step) and step.claims(name, index_name) {
         other == page
       }
     }
@@ -64,9 +65,7 @@ pub spec fn is_only_arrival(state: State, id: ChangeId, page: Address, address: 
 
 // Returns the steps that were staged.
 pub fn stage(edit state: State, id: ChangeId, instruction: Instruction) -> List<(Address, Step)> {
-  claim if succeeds {
-    stages_only(old state, state.change_sets, id, instruction)
-  }
+  claim if succeeds { stages_only(old state, state.change_sets, id, instruction) }
 
   steps = steps_for(state, id, instruction)
   if steps.is_empty() { fail Rejection.no_match }
@@ -88,12 +87,11 @@ pub spec fn stages_only(
 ) -> Bool {
   every any_id: ChangeId {
     every page: Address {
-      if after.step(any_id, page) is some(step) and before.change_sets.step(any_id, page) != some(step) {
+      if after.step(any_id, page) is some(step)
+          and before.change_sets.step(any_id, page) != some(step) {
         any_id == id
           and instruction.asks_for(page, step)
-          and if step.successor() is some(successor) {
-            instruction.chooses(successor, before, id)
-          }
+          and if step.successor() is some(successor) { instruction.chooses(successor, before, id) }
       }
     }
   }
@@ -204,9 +202,7 @@ fn steps_for(state: State, id: ChangeId, instruction: Instruction) -> List<(Addr
 
   claim if succeeds {
     every (_, step) in result {
-      if step.successor() is some(successor) {
-        instruction.chooses(successor, state, id)
-      }
+      if step.successor() is some(successor) { instruction.chooses(successor, state, id) }
     }
   }
 
@@ -228,10 +224,11 @@ fn steps_for(state: State, id: ChangeId, instruction: Instruction) -> List<(Addr
 
       steps
     }
-    :merge(page, into) => [(page, :merge(page_called(state, plan, into)))]
+    :merge(page, into) => [(page, :merge(page_called(state, id, plan, into)))]
     :retire(pages, named) => {
-      step: Step =
-        :retire(if named is :page(name) { :page(page_called(state, plan, name)) } else { named })
+      step: Step = :retire(
+        if named is :page(name) { :page(page_called(state, id, plan, name)) } else { named }
+      )
       match pages {
         :one(page) => [(page, step)]
         :under(folder) => state.directory.pages_under(folder)
@@ -247,12 +244,18 @@ fn steps_for(state: State, id: ChangeId, instruction: Instruction) -> List<(Addr
 
 // An editor may name a successor by the address that it has now, or the one that it's moving to,
 // but not by an alias.
-fn page_called(state: State, plan: Plan, name: Address) -> Address {
+fn page_called(state: State, id: ChangeId, plan: Plan, name: Address) -> Address {
+  proved require state.has_plan(id, plan)
+  claim if succeeds { can_only_mean(state, id, name, result) }
+
   if state.directory.is_live(name) { return name }
   if state.directory.is_an_alias(name) { fail Rejection.no_page }
-  for page, step in plan.steps {
-    if step.destination() == some(name) { return page }
+
+  moves = plan.moves_claiming(name)
+  if not moves.any(((_, step)) => step.destination() == some(name)) { fail Rejection.no_page }
+  if moves is [(page, _)] and state.change_sets.stale_address(id, page, plan.index_name) is none {
+    return page
   }
 
-  fail Rejection.no_page
+  fail Ambiguity { moves }
 }

@@ -1,7 +1,7 @@
 // The stored data, and the rules that every change to it has to follow.
 import server/saved_state
 import server/store
-import ./address { aliases }
+import ./address { Address, aliases }
 import ./change_sets { ChangeId, ChangeSets }
 import ./directory { Directory }
 import ./links { Links }
@@ -17,6 +17,12 @@ pub State is store.Tables
 
 // What a change set would do to the site as it is now.
 pub fn State.plan(self, id: ChangeId) -> Plan { @change_sets.plan(id, @directory.index_name) }
+
+// The plan has exactly the steps that are staged in the change set, and the site's index name.
+pub spec fn State.has_plan(self, id: ChangeId, plan: Plan) -> Bool {
+  plan.index_name == @directory.index_name
+    and every page: Address { plan.steps.get(page) == @change_sets.step(id, page) }
+}
 
 pub const database = saved_state.Database<State>.new()
 

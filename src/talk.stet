@@ -17,6 +17,7 @@ import ./queries
 import ./rejection { Rejection }
 import ./reply
 import ./session { Session }
+import ./staging { Ambiguity }
 import ./state { database }
 
 const max_line_size = 128 << 10
@@ -122,6 +123,7 @@ fn save(edit session: Session, command: Command) -> Text {
         Rejection(reason) => reply.rejected(reason)
         Clashes(clashes) => reply.clashed(clashes)
         StepClashes(clashes) => reply.steps_clashed(clashes)
+        Ambiguity(ambiguity) => reply.ambiguous(ambiguity)
       }
 
       return (explanation, copy session)

@@ -238,11 +238,14 @@ fn Intent.retires_an_heir(self, fates: Map<Page, Fate>) -> Bool {
 }
 
 fn Draft.stale_steps(self, model: Model) -> List<Text> {
-  @intents.keys().filter(address => {
-    intent = @intents[address]
-    claimed: List<Text> = if intent.fate is :move(to, _) { model.spots(to) } else { [] }
-    intent.has_inherited or (intent.named + claimed).any(name => intent.changed_hands.has(name))
-  })
+  @intents.keys().filter(address => @intents[address].altered(model) is not none)
+}
+
+// The address that makes this stale, which is its own page's if that was altered.
+fn Intent.altered(self, model: Model) -> Text? {
+  if @has_inherited { return @named[0] }
+  claimed: List<Text> = if @fate is :move(to, _) { model.spots(to) } else { [] }
+  (@named + claimed).first_where(name => @changed_hands.has(name))
 }
 
 fn Model.stage(self, edit draft: Draft, edit console: TestConsole, edit rng: random.Rng) {
@@ -565,6 +568,24 @@ fn Model.redirect_table(self) -> List<Text> {
     .filter(line => not line.starts_with("page ") and not line.starts_with("alias "))
 }
 
+// Just the stale steps are called stale, before any other problem, unless their page has left.
+fn Model.expect_problems(self, draft: Draft, review: Str) {
+  all = lines_of(review, ["problem"])
+  expect all.is_empty() or review.contains("\nOK not ready: {all.size} problem")
+  for address, intent in draft.intents {
+    var problems = all.filter_map(line => line.strip_prefix("problem {address} "))
+    if not @homes.values().has(address) {
+      expect problems is [only] and only.starts_with("not_live ")
+    } else if intent.altered(self) is some(altered) {
+      expect problems is [first, ..]
+        and first.starts_with("stale another change set has altered {altered};")
+      problems.remove(0)
+    }
+
+    expect problems.size <= 1 and problems.all(problem => not problem.starts_with("stale "))
+  }
+}
+
 fn Model.expect_questions(self, fates: Map<Page, Fate>, review: Str) {
   asked = fates.keys().filter(page => fates[page] is :undecided and @has_visitors(fates, page))
   expect lines_of(review, ["ask"]).map(line => copy line.words().list()[1])
@@ -694,7 +715,7 @@ fn Run.review(edit self, edit draft: Draft) -> Text? {
   expect review.contains("\nOK ready") == is_ready
   expect lines_of(review, ["move", "merge", "retire"])
     == draft.step_lines(draft.matching("/*")).lines().map(line => copy line)
-  expect stale_steps.all(address => review.contains("\nproblem {address} "))
+  @model.expect_problems(draft, review)
   if stale_steps.is_empty() { @model.expect_questions(draft.fates(), review) }
   for line in lines_of(review, ["problem"]) { @seen.increment("problem {line.words().list()[2]}") }
 

@@ -39,6 +39,10 @@ pub fn Review.new(state: State, id: ChangeId, hosts: [Host]) -> Review {
     relinking.are_right(result.relinks, state.directory, state.links, result.plan, hosts)
   }
 
+  claim if succeeds {
+    every page, _ in result.plan.steps { warns_if_stale(result.problems, state, id, page) }
+  }
+
   claim if succeeds { lists_link_edits(result.effects, result.relinks) }
   claim if succeeds { lists_steps(result.effects, state.directory, result.plan) }
   claim if succeeds {
@@ -80,6 +84,11 @@ pub fn Review.to_reply(self) -> Text {
   // Whoever is given a code has been shown all the effects.
   claim if @is_ready() {
     result == reply.listing(@effects + @redirects) + "OK ready; send PUBLISH {@code()}\n"
+  }
+
+  // No problem or question is left out.
+  claim if not @plan.steps.is_empty() {
+    result.bytes.starts_with(reply.listing(@effects + @redirects + @problems + @questions))
   }
 
   if @plan.steps.is_empty() { return reply.ok("nothing is staged") }
@@ -323,9 +332,19 @@ pub spec fn has_visitors(state: State, plan: Plan, page: Address, hosts: [Host])
     })
 }
 
+// A stale step has its `stale` line, whatever else is wrong with it, unless its page has left.
+pub spec fn warns_if_stale(lines: [Text], state: State, id: ChangeId, page: Address) -> Bool {
+  if state.directory.is_live(page)
+      and state.change_sets.is_stale(id, page, state.directory.index_name) {
+    any altered: Address { lines.has(stale_line(page, altered)) }
+  }
+}
+
 // The problems with these pages' steps.
 pub fn problems(state: State, id: ChangeId, plan: Plan, pages: [Address]) -> List<Text> {
+  proved require plan.index_name == state.directory.index_name
   claim result.is_empty() == every page in pages { not has_problem(state, id, plan, page) }
+  claim every page in pages { warns_if_stale(result, state, id, page) }
 
   pages.filter_map(page => problem(state, id, plan, page))
 }
@@ -337,8 +356,11 @@ fn problem(state: State, id: ChangeId, plan: Plan, page: Address) -> Text? {
     return "problem {page} {explain(conflict)}"
   }
 
-  stale = try state.change_sets.stale_address(id, page, plan.index_name)
-  "problem {page} stale another change set has altered {stale}; stage this again or UNDO it"
+  stale_line(page, try state.change_sets.stale_address(id, page, plan.index_name))
+}
+
+pub fn stale_line(page: Address, altered: Address) -> Text {
+  "problem {page} stale another change set has altered {altered}; stage this again or UNDO it"
 }
 
 fn explain(conflict: Conflict) -> Text {

@@ -16,6 +16,7 @@ None.
 10. All that's promised of a page's address holds for its aliases: none is forgotten, none is silently taken over, and a link through one still reaches the same page or its chosen successor.
 11. A transfer never loses, doubles or overwrites a step. Its steps all go across or none do, even in a crash.
 12. A successor that's named by its new address is the only page that's staged to have that address, by a move that isn't stale.
+13. A review calls every stale step stale, unless its page is no longer there.
 
 ## Other rules
 - "Visitors' links" are every way that a visitor is known to reach a page: a link on a page that stays, a recorded link from another site, or a former address that redirects to it. A retired page with none of these is marked gone without a question.
@@ -27,7 +28,7 @@ None.
 - At `INDEX`, a former address that redirects to the page whose alias it would be becomes that alias. Clashes are listed in order of page, and then of address. Open change sets stay open, under the new rules.
 - A former address `/f/` or `/f/name`, at `INDEX` or from a later `FORMER`, brings in whichever of the other two are still unknown, as former addresses just like it. Where those two forms disagree, `/f` follows `/f/`. An address that's brought in brings in no more.
 - `REFERRERS` takes an alias, and so does `FORMER` as its page. Elsewhere, naming a page by an alias gets `no_page`, except that `UNDO` and `TRANSFER` still take a step that was staged when that address was a page's own. `PUT` and `FORMER` get `taken` for an alias, and so does `PUT` of a new page whose aliases aren't free.
-- A move claims its destination and the aliases that the page will have there. Each counts as a destination for problems, staleness, and `takeover`, `catch`, `break` and `divert` lines. One `TAKEOVER` covers them all, if any was another's when the move was staged. A problem names the destination if that's at fault, or else the first alias that is. As for any step, `stale` is shown only if there's no other problem.
+- A move claims its destination and the aliases that the page will have there. Each counts as a destination for problems, staleness, and `takeover`, `catch`, `break` and `divert` lines. One `TAKEOVER` covers them all, if any was another's when the move was staged. A problem names the destination if that's at fault, or else the first alias that is.
 - A `contested` line names the rival first when two moves have one destination, and the address first when it's an alias for either move.
 - When a page moves, merges or retires, its aliases become former addresses just as its address does, except those that a move claims.
 - A link or a referrer to an alias is one to its page. Aliases alone raise no question. A link is left as it is if it will reach its page or successor at an alias, and one that has to be rewritten points at the page's own address.
@@ -44,6 +45,7 @@ None.
 - `ERR ambiguous` comes before `no_page` for the first page, `no_match` and `same`. A successor's address that moves claim only as an alias gets `no_page`.
 - Staging a page again replaces its step. A wildcard skips pages that have a step, except that `RETIRE folder/*` also answers those with no successor yet, and never retires the successor.
 - A step is stale, and has to be staged again or undone, once another publication has moved, merged or retired a page at an address that it names or claims, or moved one there. A page is at its aliases too.
+- A stale step gets its `stale` line, and then the line for its other problem if it has one, in a review or a transfer. Each line counts as a problem. The `stale` line names the step's own page if that was altered. A step whose page is no longer there gets only `not_live`.
 - A page takes in another when a publication merges a page into it, or retires one with it as the successor. That makes any retirement that's already staged for it stale, whether that has a successor, `GONE` or no answer. Its move or merge stays good, and so does a step that has it as the successor. Publications from before the console kept this record don't count.
 - A transfer isn't staging again. A step that was stale stays stale in the other change set, and a `TAKEOVER` covers no more than it did.
 - A transfer's reply has the `problem` lines of just the steps that went across. A problem that they cause for another step, in either change set, shows in its review.

@@ -346,17 +346,29 @@ pub fn problems(state: State, id: ChangeId, plan: Plan, pages: [Address]) -> Lis
   claim result.is_empty() == every page in pages { not has_problem(state, id, plan, page) }
   claim every page in pages { warns_if_stale(result, state, id, page) }
 
-  pages.filter_map(page => problem(state, id, plan, page))
+  var lines = List<Text>()
+  for page in pages { lines.append(problems_with(state, id, plan, page)) }
+
+  lines
 }
 
-fn problem(state: State, id: ChangeId, plan: Plan, page: Address) -> Text? {
-  claim (result is not none) == has_problem(state, id, plan, page)
+// `stale` comes first, since the advice for another problem may be about the wrong page.
+fn problems_with(state: State, id: ChangeId, plan: Plan, page: Address) -> List<Text> {
+  proved require plan.index_name == state.directory.index_name
+  claim result.is_empty() == not has_problem(state, id, plan, page)
+  claim warns_if_stale(result, state, id, page)
 
-  if state.directory.conflict(plan, page, plan.steps[page]) is some(conflict) {
-    return "problem {page} {explain(conflict)}"
+  var lines = List<Text>()
+  if state.directory.is_live(page)
+      and state.change_sets.stale_address(id, page, plan.index_name) is some(altered) {
+    lines.push(stale_line(page, altered))
   }
 
-  stale_line(page, try state.change_sets.stale_address(id, page, plan.index_name))
+  if state.directory.conflict(plan, page, plan.steps[page]) is some(conflict) {
+    lines.push("problem {page} {explain(conflict)}")
+  }
+
+  lines
 }
 
 pub fn stale_line(page: Address, altered: Address) -> Text {

@@ -98,6 +98,44 @@ test "a step can't name a page by an alias, even one that it's about to have or 
   expect console.send("MERGE /x /n/") == "merge /x /physics/\nOK staged 1 step"
 }
 
+// ## Wildcards and stale steps
+
+// Change set 1 retires /old/a and /old/b, and since then /old/b has taken in Admissions.
+fn with_stale_retirement() -> TestConsole {
+  var console = console_after("""
+    PUT /old/a A
+    PUT /old/b B
+    PUT /adm Admissions
+    PUT /p Home
+    LINKS /p /adm /old/a
+    OPEN One
+    RETIRE /old/*
+    """)
+  _ = console.publish("MERGE /adm /old/b")
+  console.run("RESUME 1")
+  console
+}
+
+test "a wildcard skips a stale retirement, which has to be staged by name" {
+  var console = with_stale_retirement()
+  expect console.send("RETIRE /old/*") == "retire /old/a\nOK staged 1 step"
+  answer = each("GONE", "/p")
+  expect console.send("RETIRE /old/* {answer}") == "retire /old/a {answer}\nOK staged 1 step"
+  expect console.rejection("RETIRE /old/* /p") == "no_match"
+  review = console.send("REVIEW")
+  expect review.contains("\nproblem /old/b stale ")
+  expect review.ends_with("\nOK not ready: 1 problem and 1 question")
+
+  console.run("RETIRE /old/b /p")
+  expect console.send("REVIEW").contains("\nredirect /adm /p\nOK ready; ")
+}
+
+test "a wildcard still undoes or transfers a stale retirement" {
+  var console = with_stale_retirement()
+  console.run("OPEN Three\nRESUME 1\n" + each("UNDO /old/*", "TRANSFER /old/* 3"))
+  expect console.send("REVIEW") == "OK nothing is staged"
+}
+
 // ## Naming a successor by its new address
 
 test "the destination of a stale move names no successor" {

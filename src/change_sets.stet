@@ -71,7 +71,7 @@ pub spec fn ChangeSets.step(self, id: ChangeId, page: Address) -> Step? {
 pub spec fn ChangeSets.has_no_new_steps(self, earlier: ChangeSets) -> Bool {
   every id: ChangeId {
     every page: Address {
-      @step(id, page) is none or @step(id, page) == earlier.step(id, page)
+      @step(id, page) is none or @has_step_of(earlier, id, id, page)
     }
   }
 }
@@ -117,12 +117,11 @@ pub fn ChangeSets.stage(edit self, id: ChangeId, page: Address, step: Step) {
   claim if succeeds {
     every any_id: ChangeId {
       every any_page: Address {
-        @step(any_id, any_page)
-          == if any_id == id and any_page == page {
-            some(step)
-          } else {
-            (old self).step(any_id, any_page)
-          }
+        if any_id == id and any_page == page {
+          @step(id, page) == some(step)
+        } else {
+          @has_step_of(old self, any_id, any_id, any_page)
+        }
       }
     }
   }

@@ -1,7 +1,7 @@
 // The commands that write. Each one edits a draft of the State, which is discarded if the command
 // is rejected, so a command doesn't have to undo its earlier edits.
 import ./address { Address, is_alias_for }
-import ./change_sets { ChangeSet }
+import ./change_sets { ChangeId, ChangeSet }
 import ./links { Link, Referrer }
 import ./protocol { Command }
 import ./publishing
@@ -34,6 +34,16 @@ pub fn run(edit state: State, edit session: Session, command: Command, now: Mome
         and staging.transfers_exactly(old state.change_sets, state.change_sets, id, to, pages)
     } else {
       state.change_sets.has_no_new_steps(old state.change_sets)
+    }
+  }
+
+  // Only staging a page by name makes its stale step good again. The model tests that of PUBLISH.
+  claim if succeeds and command is not :publish(_) {
+    every id: ChangeId {
+      every page: Address {
+        state.stays_stale(old state, id, page)
+          or (command is :stage(instruction) and instruction.gives_by_name(page))
+      }
     }
   }
 

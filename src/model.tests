@@ -350,9 +350,11 @@ fn Model.retire_folder(self, edit draft: Draft, edit console: TestConsole, edit 
     else => (:undecided, "")
   }
 
+  stale_steps = draft.stale_steps(self)
   pages = @pages_under(folder).filter(
     page => draft.intents.get(@homes[page])?.fate is none | some(:undecided)
       and fate != :replace(page)
+      and not stale_steps.has(@homes[page])
   )
   expect_steps(console.send("RETIRE {folder}* {word}"), "staged", pages.size)
   for page in pages { @intend(edit draft, page, fate) }

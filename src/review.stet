@@ -334,8 +334,7 @@ pub spec fn has_visitors(state: State, plan: Plan, page: Address, hosts: [Host])
 
 // A stale step has its `stale` line, whatever else is wrong with it, unless its page has left.
 pub spec fn warns_if_stale(lines: [Text], state: State, id: ChangeId, page: Address) -> Bool {
-  if state.directory.is_live(page)
-      and state.change_sets.is_stale(id, page, state.directory.index_name) {
+  if state.directory.is_live(page) and state.is_stale(id, page) {
     any altered: Address { lines.has(stale_line(page, altered)) }
   }
 }

@@ -42,6 +42,11 @@ pub spec fn Instruction.asks_for(self, page: Address, step: Step) -> Bool {
   }
 }
 
+// Whether the instruction is for this very page, and not for a folder.
+pub spec fn Instruction.gives_by_name(self, page: Address) -> Bool {
+  self is :move(named, _, _) | :merge(named, _) | :retire(:one(named), _) and named == page
+}
+
 // Whether the successor that the instruction names can only be this page.
 pub spec fn Instruction.chooses(self, successor: Address, state: State, id: ChangeId) -> Bool {
   self is :merge(_, name) | :retire(_, :page(name)) and can_only_mean(state, id, name, successor)
@@ -66,6 +71,15 @@ pub spec fn can_only_mean(state: State, id: ChangeId, name: Address, page: Addre
 // Returns the steps that were staged.
 pub fn stage(edit state: State, id: ChangeId, instruction: Instruction) -> List<(Address, Step)> {
   claim if succeeds { stages_only(old state, state.change_sets, id, instruction) }
+  claim if succeeds {
+    every any_id: ChangeId {
+      every page: Address {
+        if (old state).is_stale(any_id, page) and not instruction.gives_by_name(page) {
+          state.change_sets.has_step_of(old state.change_sets, any_id, any_id, page)
+        }
+      }
+    }
+  }
 
   steps = steps_for(state, id, instruction)
   if steps.is_empty() { fail Rejection.no_match }
@@ -78,7 +92,7 @@ pub fn stage(edit state: State, id: ChangeId, instruction: Instruction) -> List<
   steps
 }
 
-// Each step that's new or different is in this change set, and the instruction asked for it.
+// Each step that's new or staged again is in this change set, and the instruction asked for it.
 pub spec fn stages_only(
   before: State,
   after: ChangeSets,
@@ -88,7 +102,7 @@ pub spec fn stages_only(
   every any_id: ChangeId {
     every page: Address {
       if after.step(any_id, page) is some(step)
-          and before.change_sets.step(any_id, page) != some(step) {
+          and not after.has_step_of(before.change_sets, any_id, any_id, page) {
         any_id == id
           and instruction.asks_for(page, step)
           and if step.successor() is some(successor) { instruction.chooses(successor, before, id) }
@@ -203,6 +217,12 @@ fn steps_for(state: State, id: ChangeId, instruction: Instruction) -> List<(Addr
   claim if succeeds {
     every (_, step) in result {
       if step.successor() is some(successor) { instruction.chooses(successor, state, id) }
+    }
+  }
+
+  claim if succeeds {
+    every (page, _) in result {
+      instruction.gives_by_name(page) or not state.is_stale(id, page)
     }
   }
 

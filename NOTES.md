@@ -17,6 +17,7 @@ None.
 11. A transfer never loses, doubles or overwrites a step. Its steps all go across or none do, even in a crash.
 12. A successor that's named by its new address is the only page that's staged to have that address, by a move that isn't stale.
 13. A review calls every stale step stale, unless its page is no longer there.
+14. Only staging a page by name can make its stale step good again.
 
 ## Other rules
 - "Visitors' links" are every way that a visitor is known to reach a page: a link on a page that stays, a recorded link from another site, or a former address that redirects to it. A retired page with none of these is marked gone without a question.
@@ -43,7 +44,7 @@ None.
 - A former address can't be edited or given a new page directly. Move a page onto it with `TAKEOVER`.
 - A successor has to be a page that stays or moves. If it's merged or retired in the same change set, the editor has to choose again. It may be named by its new address, if no page or alias is there now. A step keeps the successor that it was staged with, whatever becomes of that move.
 - `ERR ambiguous` comes before `no_page` for the first page, `no_match` and `same`. A successor's address that moves claim only as an alias gets `no_page`.
-- Staging a page again replaces its step. A wildcard skips pages that have a step, except that `RETIRE folder/*` also answers those with no successor yet, and never retires the successor.
+- Staging a page again replaces its step. A wildcard skips pages that have a step, except that `RETIRE folder/*` also answers those that have no successor yet and aren't stale, and never retires the successor. If that leaves nothing to stage, it gets `no_match`. The wildcards of `UNDO` and `TRANSFER` do cover stale steps.
 - A step is stale, and has to be staged again or undone, once another publication has moved, merged or retired a page at an address that it names or claims, or moved one there. A page is at its aliases too.
 - A stale step gets its `stale` line, and then the line for its other problem if it has one, in a review or a transfer. Each line counts as a problem. The `stale` line names the step's own page if that was altered. A step whose page is no longer there gets only `not_live`.
 - A page takes in another when a publication merges a page into it, or retires one with it as the successor. That makes any retirement that's already staged for it stale, whether that has a successor, `GONE` or no answer. Its move or merge stays good, and so does a step that has it as the successor. Publications from before the console kept this record don't count.

@@ -60,7 +60,7 @@ pub spec fn can_only_mean(state: State, id: ChangeId, name: Address, page: Addre
   index_name = state.directory.index_name
   state.change_sets.step(id, page) is some(:move(to, _))
     and to == name
-    and not state.change_sets.is_stale(id, page, index_name)
+    and not state.is_stale(id, page)
     and every other: Address {
       if state.change_sets.step(id, other) is some(step) and step.claims(name, index_name) {
         other == page
@@ -208,7 +208,7 @@ fn staged_pages(state: State, id: ChangeId, pages: Pages) -> List<Address> {
   matching
 }
 
-// A wildcard never overrides what an editor has already decided for a page.
+// A wildcard never overrides what an editor has already decided for a page, or a stale step.
 fn steps_for(state: State, id: ChangeId, instruction: Instruction) -> List<(Address, Step)> {
   claim if succeeds {
     every (page, step) in result { instruction.asks_for(page, step) }
@@ -256,6 +256,7 @@ fn steps_for(state: State, id: ChangeId, instruction: Instruction) -> List<(Addr
           .filter(
             ((page, _)) => plan.steps.get(page) is none | some(:retire(:undecided))
               and step.successor() != some(page)
+              and state.change_sets.stale_address(id, page, plan.index_name) is none
           )
       }
     }

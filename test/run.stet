@@ -4,8 +4,8 @@
 import exec
 import net
 import settings
-import streams
 import tasks
+import ./harness { Client, check_count, sign_in, start_server }
 
 const page_count = 10_000
 const links_per_page = 20
@@ -13,64 +13,6 @@ const takeover_count = 200
 const referrers_per_address = 2_500
 const folder_count = 159_866  // With their aliases, these nearly fill the site.
 const client_count = 20
-const token: Literal = "0123456789abcdef0123"
-
-type Client { socket: net.Conn, lines: streams.LineReader }
-
-fn sign_in(port: net.Port) -> Client {
-  var client = Client {
-    socket: net.connect("127.0.0.1", port),
-    lines: streams.LineReader.new_fail_fast(4_096),
-  }
-
-  _ = client.receive()
-  _ = client.send("LOGIN {token}")
-  client
-}
-
-// Returns the reply's lines, which have to end with OK.
-fn Client.send(edit self, line: Str) -> List<Text> {
-  @socket.add("{line}\n")
-  @receive()
-}
-
-fn Client.receive(edit self) -> List<Text> {
-  var reply = List<Text>()
-  while @socket.next_line(edit @lines) {
-    line = @lines.line().utf8_lossy()
-    if line.starts_with("ERR ") { panic("the server said {line}") }
-    reply.push(line)
-    if line.starts_with("OK ") { return reply }
-  }
-
-  panic("the server closed the connection")
-}
-
-fn Client.publish(edit self) -> List<Text> {
-  @send(@send("REVIEW").last()?.cut_text("; send ").1 else panic("not ready"))
-}
-
-fn check_count(reply: [Text], word: Str, expected: Int) {
-  count = reply.count(line => line.starts_with("{word} "))
-  if count != expected {
-    panic("expected {expected} lines of {word}, and got {count}")
-  }
-}
-
-fn start_server(port: net.Port) -> exec.Child {
-  program = Env.get("PROGRAM") else panic("PROGRAM isn't set")
-  arguments = ["--listen", "127.0.0.1:{port}", "--data", "data", "--host", "example.edu"]
-  start = exec.Start {
-    output: :pipe,
-    error: :inherit,
-    settings: [exec.EnvVar { name: "EDITORS", value: "ann:{token}" }],
-  }
-
-  :started(server) =
-    exec.start(exec.any_program(program, arguments), start) else panic("the server didn't start")
-  if Exec.stream(server, :output)?.next() is none { panic("the server didn't start") }
-  server
-}
 
 fn load_site(port: net.Port) {
   _ = tasks.map_index(client_count, first => {

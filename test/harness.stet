@@ -1,0 +1,63 @@
+// Starts the built server and talks to it, for the scripts in this folder.
+import exec
+import net
+import streams
+
+const token: Literal = "0123456789abcdef0123"
+
+pub type Client { socket: net.Conn, lines: streams.LineReader }
+
+pub fn sign_in(port: net.Port) -> Client {
+  var client = Client {
+    socket: net.connect("127.0.0.1", port),
+    lines: streams.LineReader.new_fail_fast(4_096),
+  }
+
+  _ = client.receive()
+  _ = client.send("LOGIN {token}")
+  client
+}
+
+// Returns the reply's lines, which have to end with OK.
+pub fn Client.send(edit self, line: Str) -> List<Text> {
+  @socket.add("{line}\n")
+  @receive()
+}
+
+fn Client.receive(edit self) -> List<Text> {
+  var reply = List<Text>()
+  while @socket.next_line(edit @lines) {
+    line = @lines.line().utf8_lossy()
+    if line.starts_with("ERR ") { panic("the server said {line}") }
+    reply.push(line)
+    if line.starts_with("OK ") { return reply }
+  }
+
+  panic("the server closed the connection")
+}
+
+pub fn Client.publish(edit self) -> List<Text> {
+  @send(@send("REVIEW").last()?.cut_text("; send ").1 else panic("not ready"))
+}
+
+pub fn check_count(reply: [Text], word: Str, expected: Int) {
+  count = reply.count(line => line.starts_with("{word} "))
+  if count != expected {
+    panic("expected {expected} lines of {word}, and got {count}")
+  }
+}
+
+pub fn start_server(port: net.Port) -> exec.Child {
+  program = Env.get("PROGRAM") else panic("PROGRAM isn't set")
+  arguments = ["--listen", "127.0.0.1:{port}", "--data", "data", "--host", "example.edu"]
+  start = exec.Start {
+    output: :pipe,
+    error: :inherit,
+    settings: [exec.EnvVar { name: "EDITORS", value: "ann:{token}" }],
+  }
+
+  :started(server) =
+    exec.start(exec.any_program(program, arguments), start) else panic("the server didn't start")
+  if Exec.stream(server, :output)?.next() is none { panic("the server didn't start") }
+  server
+}

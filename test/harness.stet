@@ -20,6 +20,13 @@ pub fn sign_in(port: net.Port) -> Client {
 
 // Returns the reply's lines, which have to end with OK.
 pub fn Client.send(edit self, line: Str) -> List<Text> {
+  reply = @ask(line)
+  if reply.last() is some(last) and last.starts_with("ERR ") { panic("the server said {last}") }
+  reply
+}
+
+// Returns the reply's lines, which may end with ERR.
+pub fn Client.ask(edit self, line: Str) -> List<Text> {
   @socket.add("{line}\n")
   @receive()
 }
@@ -28,9 +35,8 @@ fn Client.receive(edit self) -> List<Text> {
   var reply = List<Text>()
   while @socket.next_line(edit @lines) {
     line = @lines.line().utf8_lossy()
-    if line.starts_with("ERR ") { panic("the server said {line}") }
     reply.push(line)
-    if line.starts_with("OK ") { return reply }
+    if line.starts_with("OK ") or line.starts_with("ERR ") { return reply }
   }
 
   panic("the server closed the connection")

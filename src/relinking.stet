@@ -95,21 +95,31 @@ pub fn relinks(
     }
   }
 
-  var found = Map<Link, Relink>()
+  var found = Map<Link, Relink>(), searched = Set<Address>()
   for page, step in plan.steps {
     invariant are_sound(found, directory, links, plan, hosts)
     invariant every done, its_step in plan.steps {
-      every link: Link {
-        if not _rest.has(done)
-            and links.has(link)
-            and is_affected_by(directory, done, its_step, link, hosts) {
-          plan.retires(link.page) or found.has(link)
+      every address: Address {
+        if not _rest.has(done) and touches(directory, done, its_step, address) {
+          searched.has(address)
         }
       }
     }
 
+    invariant every link: Link {
+      if links.has(link) and plan.steps.has(link.page) and not _rest.has(link.page) {
+        plan.retires(link.page) or found.has(link)
+      }
+    }
+
+    invariant every link: Link {
+      if links.has(link) and link.target(hosts) is some(address) and searched.has(address) {
+        plan.retires(link.page) or found.has(link)
+      }
+    }
+
     spec earlier = found
-    affected = affected_by(directory, links, page, step, hosts)
+    affected = affected_by(directory, links, page, step, hosts, edit searched)
     for at, link in affected {
       invariant are_sound(found, directory, links, plan, hosts)
       invariant every other, _ in earlier { found.has(other) }
@@ -157,22 +167,43 @@ fn in_order(found: Map<Link, Relink>) -> List<Relink> {
   found.keys().sorted().map(link => found[link])
 }
 
+// Whether a step affects the links to this address.
+spec fn touches(directory: Directory, page: Address, step: Step, address: Address) -> Bool {
+  directory.is_address_of(address, page) or step.claims(address, directory.index_name)
+}
+
+// Thousands of moves may claim one address, so the links to it are looked up only for the first.
 fn affected_by(
   directory: Directory,
   links: Links,
   page: Address,
   step: Step,
   hosts: [Host],
+  edit searched: Set<Address>,
 ) -> List<Link> {
   claim every link in result {
     links.has(link) and is_affected_by(directory, page, step, link, hosts)
   }
 
-  claim every link: Link {
-    if links.has(link) and is_affected_by(directory, page, step, link, hosts) { result.has(link) }
+  claim every address: Address {
+    searched.has(address)
+      == ((old searched).has(address) or touches(directory, page, step, address))
   }
 
-  addresses = directory.addresses_of(page) + step.claimed(directory.index_name)
+  claim every link: Link {
+    if links.has(link) and link.page == page { result.has(link) }
+  }
+
+  claim every link: Link {
+    if links.has(link) and link.target(hosts) is some(address) and searched.has(address) {
+      result.has(link) or (old searched).has(address)
+    }
+  }
+
+  addresses = (directory.addresses_of(page) + step.claimed(directory.index_name)).filter(
+    address => not searched.has(address)
+  )
+  searched.extend(addresses)
   links.on_page(page) + links.to_any(addresses, hosts)
 }
 

@@ -32,6 +32,26 @@ test "a wildcard answers the retirements that are undecided, and spares their su
     == "retire /astro/labs/radio /astro/\nOK staged 1 step"
 }
 
+test "a star that follows a dot isn't a wildcard" {
+  var console = console_after("PUT /p/.htaccess Rules\nPUT /p/q Q\nPUT /x X")
+  console.run("OPEN One\nOPEN Two\nMOVE /x /y")
+  for line in [
+    "UNDO /p/..*",
+    "TRANSFER /p/..* 1",
+    "RETIRE /p/.* GONE",
+    "RETIRE /p/%2E%2E* GONE",
+    "MOVE /p/.* /r/*",
+    "MOVE /p/* /r/..*",
+  ] {
+    expect console.rejection(line) == "bad_folder"
+  }
+
+  expect console.send("REVIEW").starts_with("move /x /y\nredirect /x /y\nOK ready; ")
+  expect console.send("RETIRE /p/./* GONE")
+    == "retire /p/.htaccess GONE\nretire /p/q GONE\nOK staged 2 steps"
+  expect console.send("TREE /p/.") == console.send("TREE /p/")
+}
+
 test "a successor can be named by the address that it's moving to" {
   var console = with_change_set()
   console.run("MOVE /physics/ /science/")

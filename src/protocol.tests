@@ -15,6 +15,32 @@ test "a malformed line is told what's wrong" {
   expect parse("RESUME 99999999999999999999") fails :usage
 }
 
+test "wherever a wildcard is taken, it's one just if its star is typed straight after a slash" {
+  (before, after) = each(
+    ("UNDO", ""),
+    ("TRANSFER", "1"),
+    ("RETIRE", ""),
+    ("RETIRE", "GONE"),
+    ("RETIRE", "/s"),
+    ("MOVE", "/r/*"),
+    ("MOVE /r/*", ""),
+  )
+  pieces = ["", "/", "q", ".", "..", "%2E", "%2e", "%2F"]
+  for first in pieces {
+    for second in pieces {
+      for third in pieces {
+        folder = "/p{first}{second}{third}"
+        line = "{before} {folder}* {after}"
+        if folder.ends_with("/") {
+          expect parse(line) succeeds
+        } else {
+          expect parse(line) fails :bad_folder
+        }
+      }
+    }
+  }
+}
+
 test "no line makes the parser panic" (verb: Verb, rest: List<u8>) {
   _ = parse(concat(["{verb.name} ", rest])) catch _ { return }
 }

@@ -44,6 +44,7 @@ None.
 - A former address can't be edited or given a new page directly. Move a page onto it with `TAKEOVER`.
 - A successor has to be a page that stays or moves. If it's merged or retired in the same change set, the editor has to choose again. It may be named by its new address, if no page or alias is there now. A step keeps the successor that it was staged with, whatever becomes of that move.
 - `ERR ambiguous` comes before `no_page` for the first page, `no_match` and `same`. A successor's address that moves claim only as an alias gets `no_page`.
+- A wildcard's `*` has to be typed straight after a slash. `/p/q*`, `/p/.*` and `/p/%2E%2E*` all get `bad_folder`, and `/p/./*` is `/p/*`.
 - Staging a page again replaces its step. A wildcard skips pages that have a step, except that `RETIRE folder/*` also answers those that have no successor yet and aren't stale, and never retires the successor. If that leaves nothing to stage, it gets `no_match`. The wildcards of `UNDO` and `TRANSFER` do cover stale steps.
 - A step is stale, and has to be staged again or undone, once another publication has moved, merged or retired a page at an address that it names or claims, or moved one there. A page is at its aliases too.
 - A stale step gets its `stale` line, and then the line for its other problem if it has one, in a review or a transfer. Each line counts as a problem. The `stale` line names the step's own page if that was altered. A step whose page is no longer there gets only `not_live`.

@@ -149,11 +149,12 @@ fn parse_move(from: Str, to: Str) -> Instruction {
 }
 
 fn parse_pages(word: Str) -> Pages {
-  if word.strip_suffix("*") is some(folder) {
-    :under(parse_folder(folder))
-  } else {
-    :one(parse_address(word))
-  }
+  typed = word.strip_suffix("*") else return :one(parse_address(word))
+  folder = parse_folder(typed)
+
+  // /p/.. is a folder once its dots are resolved, but /p/..* isn't a wildcard.
+  if not typed.ends_with("/") { fail Rejection.bad_folder }
+  :under(folder)
 }
 
 fn parse_change_id(word: Str) -> ChangeId {

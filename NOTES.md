@@ -25,17 +25,19 @@ None.
 - A move may take over an address if the editor says `TAKEOVER` for that one page, and the review shows it. The address then leads to the page that took it.
 - Addresses are case-sensitive. Until `INDEX`, `/a`, `/a/` and `/a/index.html` are three unrelated addresses. Dot segments, repeated slashes and percent escapes don't make an address different, and nor do escapes in the index name.
 - If `/f/name` would be over 1,000 bytes, it isn't an address, so the page has only its other alias.
-- If two folders' pages would share an alias, as `/f/` and `/f/index.html/` would, that's a clash for each of them at `INDEX`.
+- If two folders' pages would share an alias, as `/f/` and `/f/index.html/` would, that's a clash for each of them at `INDEX`. If that address redirects to one of them, `INDEX` lists a clash only for the other.
 - At `INDEX`, a former address that redirects to the page whose alias it would be becomes that alias. Clashes are listed in order of page, and then of address. Open change sets stay open, under the new rules.
 - A former address `/f/` or `/f/name`, at `INDEX` or from a later `FORMER`, brings in whichever of the other two are still unknown, as former addresses just like it. Where those two forms disagree, `/f` follows `/f/`. An address that's brought in brings in no more.
 - `REFERRERS` takes an alias, and so does `FORMER` as its page. Elsewhere, naming a page by an alias gets `no_page`, except that `UNDO` and `TRANSFER` still take a step that was staged when that address was a page's own. `PUT` and `FORMER` get `taken` for an alias, and so does `PUT` of a new page whose aliases aren't free.
 - A move claims its destination and the aliases that the page will have there. Each counts as a destination for problems, staleness, and `takeover`, `catch`, `break` and `divert` lines. One `TAKEOVER` covers them all, if any was another's when the move was staged. A problem names the destination if that's at fault, or else the first alias that is.
+- Of the moves that claim one address, the first in order of page gets no `contested` line, even if it was staged last.
 - A `contested` line names the rival first when two moves have one destination, and the address first when it's an alias for either move.
 - When a page moves, merges or retires, its aliases become former addresses just as its address does, except those that a move claims.
 - A link or a referrer to an alias is one to its page. Aliases alone raise no question. A link is left as it is if it will reach its page or successor at an alias, and one that has to be rewritten points at the page's own address.
-- An absolute link is the site's own if it's http or https, and it has the name and port of a `--host`. Case and a final dot don't matter, and no port, 80 and 443 all count as the same port. A page's `<base>` isn't known, so record such a page's links from the root.
-- `LINKS` refuses the whole list if it can't read one href. That includes one with a backslash, and one such as `12:30.html`, which has to be written `./12:30.html`. A space in an href has to be sent as `%20`.
-- A rewritten link keeps its style (absolute, from the root or relative), its query and its fragment. An affected link that would still go through a redirect is pointed straight at the page.
+- An absolute link is the site's own if it's http or https, and it has the name and port of a `--host`. Case and a final dot don't matter, and no port, 80 and 443 all count as the same port. A page's `<base>` isn't known, so record such a page's links from the root. A `--host` has only ASCII letters, digits, hyphens and dots, so a link to any other name isn't counted. A path parameter such as `;jsessionid=1` makes a different address.
+- `LINKS` refuses the whole list if it can't read one href. That includes one with a backslash, and one such as `12:30.html`, which has to be written `./12:30.html`. A space in an href or an address has to be sent as `%20`, or it ends that word.
+- A line with a direction mark, such as U+200F in a title, gets `bad_text`.
+- A rewritten link keeps its style (absolute, from the root or relative), its query and its fragment. Its whole path is spelled as the console spells addresses, so `C%2B%2B` becomes `C++`. An affected link that would still go through a redirect is pointed straight at the page.
 - A relative link to something that isn't in the inventory, such as a picture, is rewritten so that it still asks for the same address. Put a file in the inventory to have it move with its folder.
 - Links to a page that's retired with no successor are removed. So are links to a gone address that a move takes over.
 - When a page moves to a gone address, each of that address's referrers gets a `divert` line, which doesn't hold up publishing. Like a `break` line, it's shown even before the editor says `TAKEOVER`, and counts toward a publication's size. The two kinds are listed together, in order of address. A referrer whose address leads to a page until this publication can only get `break`.
@@ -46,12 +48,14 @@ None.
 - `ERR ambiguous` comes before `no_page` for the first page, `no_match` and `same`. A successor's address that moves claim only as an alias gets `no_page`.
 - A wildcard's `*` has to be typed straight after a slash. `/p/q*`, `/p/.*` and `/p/%2E%2E*` all get `bad_folder`, and `/p/./*` is `/p/*`.
 - Staging a page again replaces its step. A wildcard skips pages that have a step, except that `RETIRE folder/*` also answers those that have no successor yet and aren't stale, and never retires the successor. If that leaves nothing to stage, it gets `no_match`. The wildcards of `UNDO` and `TRANSFER` do cover stale steps.
+- A wildcard covers the pages that are there when it's sent, and none that's added later.
 - A step is stale, and has to be staged again or undone, once another publication has moved, merged or retired a page at an address that it names or claims, or moved one there. A page is at its aliases too.
 - A stale step gets its `stale` line, and then the line for its other problem if it has one, in a review or a transfer. Each line counts as a problem. The `stale` line names the step's own page if that was altered. A step whose page is no longer there gets only `not_live`.
 - A page takes in another when a publication merges a page into it, or retires one with it as the successor. That makes any retirement that's already staged for it stale, whether that has a successor, `GONE` or no answer. Its move or merge stays good, and so does a step that has it as the successor. Publications from before the console kept this record don't count.
 - A transfer isn't staging again. A step that was stale stays stale in the other change set, and a `TAKEOVER` covers no more than it did.
 - A transfer's reply has the `problem` lines of just the steps that went across. A problem that they cause for another step, in either change set, shows in its review.
 - A refused transfer gets the first of these that applies: `no_change_set`, `not_open` for either change set, `same`, what `UNDO` would say, `clash` and `full`. Even the same step in the other change set is a clash.
+- A review doesn't warn of a redirect that a web server may send back by itself, such as `/f/` to `/f`.
 - A review's code is good for as long as the review would read the same.
 - Every editor can work in, publish or discard any change set. An open one is kept across connections and restarts.
 - A connection is closed if its first line isn't a good `LOGIN`, after a minute's silence before that, and after 30 minutes' silence later.

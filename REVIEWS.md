@@ -1,5 +1,7 @@
 # Reviews
 
+The three bugs below have been fixed, and so has the first question in each review. The owner has settled the other questions as the program stands.
+
 ## 2027-01-08, at 64f410b
 
 ### Bugs, worst first

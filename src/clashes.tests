@@ -58,6 +58,12 @@ test "two folders' pages can't share an alias" {
   expect console.send("INDEX home.html") == "OK saved home.html"
 }
 
+test "if the alias that they'd share redirects to one of them, only the other has a clash" {
+  (owner, other) = each(("/f/", "/f/index.html/"), ("/f/index.html/", "/f/"))
+  var console = console_after("PUT /f/ F\nPUT /f/index.html/ Odd\nFORMER /f/index.html {owner}")
+  expect console.clashes() == "clash {other} /f/index.html"
+}
+
 test "a page can win a former address that clashes, by moving there and back" {
   var console = console_after("PUT /f/ F\nPUT /x X\nFORMER /f {each("GONE", "/x")}")
   expect console.clashes() == "clash /f/ /f"

@@ -28,6 +28,13 @@ test "another spelling of an address is the same page" {
   expect console.send("TREE") == "page /~ann New\nOK 1 page"
 }
 
+test "a space ends an address, unless it's sent as %20" {
+  var console = console_after("")
+  expect console.send("PUT /docs/annual report.pdf Annual report") == "OK saved /docs/annual"
+  expect console.send("PUT /docs/annual%20report.pdf Annual report")
+    == "OK saved /docs/annual%20report.pdf"
+}
+
 test "an old chain of redirects is recorded as single hops" {
   var console = console_after("""
     PUT /new New

@@ -239,6 +239,36 @@ test "a percent sign that begins no escape doesn't hide a link, or spoil one tha
     == "rewrite /shop/a 50%-off%20sale.pdf shop/50%25-off%20sale.pdf"
 }
 
+test "a rewrite respells a link's whole path" {
+  var console = console_after("""
+    PUT /d/p P
+    LINKS /d/p C%2B%2B.pdf O%27Neil.pdf a//b.png
+    OPEN Renaming
+    MOVE /d/p /e/p
+    """)
+  expect console.reviewed("rewrite") == """
+    rewrite /d/p C%2B%2B.pdf ../d/C++.pdf
+    rewrite /d/p O%27Neil.pdf ../d/O'Neil.pdf
+    rewrite /d/p a//b.png ../d/a/b.png
+    """
+}
+
+test "a link with a path parameter isn't a link to its page" {
+  var console = console_after("PUT /a A\nPUT /p P\nLINKS /p /a;jsessionid=1")
+  expect console.send("SHOW /p")
+    == "page /p P\nlink /a;jsessionid=1 unknown /a;jsessionid=1\nOK found"
+
+  console.run("OPEN Tidying\nRETIRE /a")
+  line = console.approve()
+  expect console.send("REVIEW") == "retire /a\ngone /a\nOK ready; send {line}"
+}
+
+test "the first page to claim an address isn't called contested, even if it was staged last" {
+  var console = console_after("PUT /a A\nPUT /z Z\nOPEN Renaming\nMOVE /z /n")
+  expect console.send("MOVE /a /n") == "move /a /n\nOK staged 1 step"
+  expect console.reviewed("problem") == "problem /z contested /a is moving to /n too"
+}
+
 test "a move's problem names its destination if that's at fault, or else the first alias that is" {
   (steps, problem) = each(
     ("MOVE /x /physics/index.html TAKEOVER", "problem /x occupied /physics/index.html is "),
@@ -290,6 +320,42 @@ test "a page's own address gets no takeover line, even if its move takes another
   var console = indexed_site("FORMER /x/ GONE\nOPEN Renaming\nMOVE /x /x/ TAKEOVER")
   expect console.reviewed("takeover")
     == "takeover /x/ was gone /x/\ntakeover /x/index.html was gone /x/index.html"
+}
+
+test "a destination that has become the page's own keeps its takeover line, but only before INDEX" {
+  var console = console_after("PUT /a A\nPUT /b B\nOPEN One\nMOVE /a /b TAKEOVER")
+  _ = console.publish("MOVE /a /c\nMOVE /b /a TAKEOVER")
+  console.run("RESUME 1")
+  rest = """
+    redirect /a /b
+    problem /a stale another change set has altered /a; stage this again or UNDO it
+    OK not ready: 1 problem and 0 questions
+    """
+  expect console.send("REVIEW") == "move /a /b\ntakeover /b was redirect /b /a\n{rest}"
+
+  console.run("INDEX index.html")
+  expect console.send("REVIEW") == "move /a /b\n{rest}"
+}
+
+test "a TAKEOVER that was needed covers what its move's other addresses become later" {
+  var console = console_after("""
+    PUT /x X
+    PUT /adm Admissions
+    INDEX index.html
+    FORMER /n GONE
+    OPEN Renaming
+    MOVE /x /n/ TAKEOVER
+    FORMER /n/ /adm
+    """)
+  line = console.approve()
+  expect console.send("REVIEW") == """
+    move /x /n/
+    takeover /n/ was redirect /n/ /adm
+    takeover /n was gone /n
+    takeover /n/index.html was redirect /n/index.html /adm
+    redirect /x /n/
+    OK ready; send {line}
+    """
 }
 
 test "aliases alone raise no question, but links and referrers to them do" {

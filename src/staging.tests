@@ -32,6 +32,15 @@ test "a wildcard answers the retirements that are undecided, and spares their su
     == "retire /astro/labs/radio /astro/\nOK staged 1 step"
 }
 
+test "a wildcard doesn't cover a page that's added later" {
+  var console =
+    console_after("PUT /astro/a A\nOPEN Merger\nMOVE /astro/* /physics/*\nPUT /astro/b B")
+  line = console.approve()
+  expect console.send(line)
+    == "move /astro/a /physics/a\nredirect /astro/a /physics/a\nOK published change set 1"
+  expect console.send("FIND /astro/b") == "page /astro/b B\nOK found"
+}
+
 test "a star that follows a dot isn't a wildcard" {
   var console = console_after("PUT /p/.htaccess Rules\nPUT /p/q Q\nPUT /x X")
   console.run("OPEN One\nOPEN Two\nMOVE /x /y")

@@ -15,9 +15,6 @@ pub data ChangeSet { title: Title, opened_by: Text }
 
 pub data Publication { title: Title, published_by: Text, at: Moment }
 
-// Why TRANSFER was rejected: the steps that the other change set already has for those pages.
-pub data StepClashes { steps: List<(Address, Step)> }
-
 // A report is saved in parts, since one large row would hold up the server as it was written.
 data ReportPart { lines: List<Text> }
 
@@ -156,7 +153,7 @@ pub fn ChangeSets.transfer(edit self, from: ChangeId, to: ChangeId, pages: [Addr
   }
 
   clashing = pages.filter_map(page => @steps.get((to, page)).map(staged => (page, staged.step)))
-  if not clashing.is_empty() { fail StepClashes { steps: clashing } }
+  if not clashing.is_empty() { fail Rejection.step_clash(clashing) }
   if @step_count(to) + pages.size > max_steps { fail Rejection.full }
 
   for page in pages {

@@ -1,12 +1,7 @@
 // What stands in the way of giving the site's pages their aliases.
 import ./address { Address, IndexName, aliases, is_alias_for }
 import ./directory { Directory }
-
-// `address` would be an alias of `page`, but it isn't that page's to have.
-pub data Clash { page: Address, address: Address }
-
-// Why INDEX was rejected.
-pub data Clashes { all: List<Clash> }
+import ./rejection { Clash }
 
 // Each would-be alias is free or redirects to its page, and no other page would have it.
 pub spec fn can_have_aliases(directory: Directory, pages: [Address], name: IndexName) -> Bool {

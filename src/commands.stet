@@ -141,7 +141,7 @@ pub fn run(edit state: State, edit session: Session, command: Command, now: Mome
     :stage(instruction) => {
       id = session.change_id()
       steps = staging.stage(edit state, id, instruction)
-      lines = steps.map(((page, step)) => reply.step_line(page, step))
+      lines = reply.step_lines(steps)
       problems = review.problems(state, id, state.plan(id), steps.map(step => step.0))
       reply.ok("staged {steps.size.with_noun("step", "steps")}", lines + problems)
     }

@@ -1,15 +1,11 @@
 // A console with no network and no disk, for the tests of the commands.
 import server/saved_state
-import ./change_sets { StepClashes }
-import ./clashes { Clashes }
 import ./commands
 import ./protocol
 import ./queries
-import ./rejection { Rejection }
 import ./reply
 import ./review { Review }
 import ./session { Session }
-import ./staging { Ambiguity }
 import ./state { State }
 
 pub type TestConsole {
@@ -62,15 +58,7 @@ pub fn TestConsole.run(edit self, script: Str) {
 
 // Returns the reply, without its final line break.
 pub fn TestConsole.send(edit self, line: Str) -> Text {
-  response = @respond(line) catch refusal {
-    match refusal {
-      Rejection(reason) => reply.rejected(reason)
-      Clashes(clashes) => reply.clashed(clashes)
-      StepClashes(clashes) => reply.steps_clashed(clashes)
-      Ambiguity(ambiguity) => reply.ambiguous(ambiguity)
-    }
-  }
-
+  response = @respond(line) catch reason { reply.rejected(reason) }
   response.trim_end()
 }
 

@@ -1,7 +1,7 @@
 // Every address that the site has ever had, and what a visitor finds there.
 import server/store
 import ./address { Address, IndexName, aliases, is_alias_for }
-import ./clashes { Clashes }
+import ./clashes
 import ./plan { Plan, Step }
 import ./rejection { Rejection }
 
@@ -206,7 +206,7 @@ pub fn Directory.set_index_name(edit self, name: IndexName) {
   addresses = @entries.all().keys()
   pages = addresses.filter(address => @is_live(address))
   all = clashes.find(self, pages, name)
-  if not all.is_empty() { fail Clashes { all } }
+  if not all.is_empty() { fail Rejection.alias_clash(all) }
 
   spec before = self
   prove every page: Address { pages.has(page) == (@entries.row(page) is some(:live(_))) }

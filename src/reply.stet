@@ -1,45 +1,35 @@
 // A reply is any number of lines of data, and then one line that begins with OK or ERR. A line of
 // data begins with a lower-case word, so it can't be taken for the last line.
 import ./address { Address }
-import ./change_sets { StepClashes }
-import ./clashes { Clashes }
 import ./directory { Directory, Entry }
 import ./plan { Step }
 import ./rejection { Rejection }
-import ./staging { Ambiguity }
 
 pub spec fn listing(lines: [Text]) -> [u8] { lines.flat_map(line => "{line}\n".bytes) }
 
 pub fn ok(summary: Str, lines: [Text] = []) -> Text {
   claim result == listing(lines) + "OK {summary}\n"
 
-  var reply = ""
-  for line in lines { reply.add("{line}\n") }
-
-  reply + "OK {summary}\n"
+  joined(lines) + "OK {summary}\n"
 }
 
-pub fn rejected(reason: Rejection) -> Text { "ERR {reason.word()} {reason.explanation}\n" }
+pub fn rejected(reason: Rejection) -> Text {
+  lines: List<Text> = match reason {
+    :alias_clash(clashes) => clashes.map(clash => "clash {clash.page} {clash.address}")
+    :step_clash(steps) | :ambiguous(steps) => step_lines(steps)
+    else => []
+  }
 
-pub fn clashed(clashes: Clashes) -> Text {
-  var reply = ""
-  for clash in clashes.all { reply.add("clash {clash.page} {clash.address}\n") }
-
-  reply + "ERR clash those pages can't have those aliases; move or merge pages first\n"
+  joined(lines) + "ERR {reason.word} {reason.explanation}\n"
 }
 
-pub fn steps_clashed(clashes: StepClashes) -> Text {
-  step_listing(clashes.steps)
-    + "ERR clash the other change set already has those steps; UNDO them there, or yours here\n"
-}
+fn joined(lines: [Text]) -> Text {
+  claim result == listing(lines)
 
-pub fn ambiguous(ambiguity: Ambiguity) -> Text {
-  step_listing(ambiguity.moves)
-    + "ERR ambiguous the move there is stale or contested; use the page's present address\n"
-}
+  var text = ""
+  for line in lines { text.add("{line}\n") }
 
-fn step_listing(steps: [(Address, Step)]) -> Text {
-  steps.map(((page, step)) => "{step_line(page, step)}\n").join("")
+  text
 }
 
 // The line for an address. A former address's is its line in the redirect table.
@@ -79,6 +69,10 @@ pub fn redirect_table(directory: Directory) -> List<Text> {
   }
 
   lines
+}
+
+pub fn step_lines(steps: [(Address, Step)]) -> List<Text> {
+  steps.map(((page, step)) => step_line(page, step))
 }
 
 pub fn step_line(page: Address, step: Step) -> Text {

@@ -21,9 +21,6 @@ pub type Instruction =
   | merge(page: Address, into: Address)
   | retire(pages: Pages, successor: Successor)
 
-// Why a successor can't be named by its new address: the moves that claim it, in order of page.
-pub data Ambiguity { moves: List<(Address, Step)> }
-
 // Whether an editor who gave this instruction asked for this kind of step for this page. A takeover
 // has to be asked for with that very page and address.
 pub spec fn Instruction.asks_for(self, page: Address, step: Step) -> Bool {
@@ -278,5 +275,5 @@ fn page_called(state: State, id: ChangeId, plan: Plan, name: Address) -> Address
     return page
   }
 
-  fail Ambiguity { moves }
+  fail Rejection.ambiguous(moves)
 }

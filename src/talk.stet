@@ -8,16 +8,12 @@ import server/config
 import server/listener
 import server/rules
 import server/saved_state
-import ./change_sets { StepClashes }
-import ./clashes { Clashes }
 import ./commands
 import ./href { Host }
 import ./protocol { Command, Query }
 import ./queries
-import ./rejection { Rejection }
 import ./reply
 import ./session { Session }
-import ./staging { Ambiguity }
 import ./state { database }
 
 const max_line_size = 128 << 10
@@ -117,16 +113,9 @@ fn save(edit session: Session, command: Command) -> Text {
     claim after commands.run(_, _, _, _) failed _ { saved_state.Tx.rollback called }
 
     var draft = copy session
-    accepted = commands.run(edit state, edit draft, command, tx.now) catch refusal {
+    accepted = commands.run(edit state, edit draft, command, tx.now) catch reason {
       tx.rollback()
-      explanation = match refusal {
-        Rejection(reason) => reply.rejected(reason)
-        Clashes(clashes) => reply.clashed(clashes)
-        StepClashes(clashes) => reply.steps_clashed(clashes)
-        Ambiguity(ambiguity) => reply.ambiguous(ambiguity)
-      }
-
-      return (explanation, copy session)
+      return (reply.rejected(reason), copy session)
     }
 
     (accepted, draft)

@@ -1,6 +1,6 @@
 // The change sets in which editors stage their steps. Staging changes nothing on the site.
 import server/store
-import ./address { Address, IndexName, aliases }
+import ./address { Address, IndexName }
 import ./directory { Title }
 import ./plan { Plan, Step }
 import ./rejection { Rejection }
@@ -19,21 +19,21 @@ pub data Publication { title: Title, published_by: Text, at: Moment }
 data ReportPart { lines: List<Text> }
 
 // `publication_count` is how many change sets had been published when the step was staged.
-data Staged { step: Step, publication_count: Int }
+pub data Staged { step: Step, publication_count: Int }
 
 pub type ChangeSets {
   last_id: Int = 0,
   pub readonly open: store.Table<ChangeId, ChangeSet> = store.Table(),
-  steps: store.Table<(ChangeId, Address), Staged> = store.Table(),
+  pub readonly steps: store.Table<(ChangeId, Address), Staged> = store.Table(),
   pub readonly published: store.Table<ChangeId, Publication> = store.Table(),
   reports: store.Table<(ChangeId, Int), ReportPart> = store.Table(),
 
-  // For each address that a page has left or moved to, aliases included, the count of publications
-  // just afterwards.
-  changed_hands: store.Table<Address, Int> = store.Table(),
+  // These two tell which steps are stale (see staleness.stet). For each address that a page has
+  // left or moved to, aliases included, this has the count of publications just afterwards.
+  pub readonly changed_hands: store.Table<Address, Int> = store.Table(),
 
   // The same count, for each address whose page has taken in one that was merged or retired.
-  took_in: store.Table<Address, Int> = store.Table(),
+  pub readonly took_in: store.Table<Address, Int> = store.Table(),
 }
 
 pub ChangeSets is store.Tables
@@ -167,7 +167,6 @@ pub fn ChangeSets.transfer(edit self, from: ChangeId, to: ChangeId, pages: [Addr
 pub fn ChangeSets.mark_published(
   edit self,
   id: ChangeId,
-  index_name: IndexName?,
   editor: Str,
   now: Moment,
   report: [Text],
@@ -179,14 +178,6 @@ pub fn ChangeSets.mark_published(
   change_set = @open.get(id) else fail Rejection.not_open
   @published.insert(id, Publication { title: change_set.title, published_by: editor, at: now })
   @save_report(id, report)
-  for page, step in @plan(id, index_name).steps {
-    for address in [page] + aliases(page, index_name) + step.claimed(index_name) {
-      @changed_hands.put(address, @published.size())
-    }
-
-    if step.successor() is some(successor) { @took_in.put(successor, @published.size()) }
-  }
-
   @discard(id)
 }
 
@@ -209,48 +200,14 @@ fn ChangeSets.save_report(edit self, id: ChangeId, report: [Text]) {
   }
 }
 
-// Whether, since a step was staged, the page that it retires has taken in another, or a page has
-// left or moved to an address that it names or claims.
-pub spec fn ChangeSets.is_stale(self, id: ChangeId, page: Address, index_name: IndexName?) -> Bool {
-  staged = @steps.row((id, page)) else return false
-  if staged.step is :retire(_)
-      and @took_in.row(page) is some(count)
-      and count > staged.publication_count {
-    return true
-  }
-
-  any address: Address {
-    staged.step.names(page, address, index_name)
-      and @changed_hands.row(address) is some(count)
-      and count > staged.publication_count
-  }
-}
-
-// The address that makes a page's step stale. It may now name a page that the editor didn't mean,
-// or one that holds more than they meant to retire.
-pub fn ChangeSets.stale_address(
-  self,
-  id: ChangeId,
-  page: Address,
-  index_name: IndexName?,
-) -> Address? {
-  claim (result is not none) == @is_stale(id, page, index_name)
-
-  Staged { step, publication_count } = try @steps.get((id, page))
-  if step is :retire(_) and @took_in.get(page) is some(count) and count > publication_count {
-    return page
-  }
-
-  var named = [page] + step.claimed(index_name)
-  if step.successor() is some(successor) { named.push(successor) }
-  for address in named {
-    if @changed_hands.get(address) is some(count) and count > publication_count { return address }
-  }
-
-  none
-}
-
 pub fn ChangeSets.report(self, id: ChangeId) -> List<Text> {
   if not @published.has(id) { fail Rejection.not_published }
   @reports.all().under(id).values().flat_map(part => copy part.lines)
 }
+
+// Only staleness.record calls these two.
+pub fn ChangeSets.mark_changed_hands(edit self, address: Address) {
+  @changed_hands.put(address, @published.size())
+}
+
+pub fn ChangeSets.mark_took_in(edit self, page: Address) { @took_in.put(page, @published.size()) }

@@ -10,6 +10,7 @@ import ./reply
 import ./review
 import ./session { Session }
 import ./staging
+import ./staleness
 import ./state { State }
 
 // Returns the reply.
@@ -41,7 +42,7 @@ pub fn run(edit state: State, edit session: Session, command: Command, now: Mome
   claim if succeeds and command is not :publish(_) {
     every id: ChangeId {
       every page: Address {
-        state.stays_stale(old state, id, page)
+        staleness.stays_stale(old state, state, id, page)
           or (command is :stage(instruction) and instruction.gives_by_name(page))
       }
     }

@@ -9,6 +9,7 @@ import ./relinking { Relink }
 import ./reply
 import ./review { Review }
 import ./session { Session }
+import ./staleness { is_stale }
 import ./state { State }
 
 // Publishes the session's change set. `code` comes from the editor's review, which is made again
@@ -36,9 +37,7 @@ pub fn publish(edit state: State, session: Session, code: Str, now: Moment) -> R
   }
 
   claim if succeeds {
-    every page, _ in result.plan.steps {
-      not was.change_sets.is_stale(result.id, page, was.directory.index_name)
-    }
+    every page, _ in result.plan.steps { not is_stale(was, result.id, page) }
   }
 
   // A retired page that anything still leads to has been given a successor or GONE.
@@ -151,9 +150,8 @@ pub fn publish(edit state: State, session: Session, code: Str, now: Moment) -> R
     }
   }
 
-  state.change_sets.mark_published(
-    id, reviewed.plan.index_name, session.editor, now, reviewed.effects,
-  )
+  state.change_sets.mark_published(id, session.editor, now, reviewed.effects)
+  staleness.record(edit state.change_sets, reviewed.plan)
   reviewed
 }
 

@@ -11,6 +11,7 @@ import ./plan { Plan, Step }
 import ./rejection { Rejection }
 import ./relinking { Relink }
 import ./reply
+import ./staleness { is_stale }
 import ./state { State }
 
 // Each list of texts is lines for the editor.
@@ -315,8 +316,7 @@ pub spec fn is_settled(state: State, id: ChangeId, plan: Plan, hosts: [Host]) ->
 
 pub spec fn has_problem(state: State, id: ChangeId, plan: Plan, page: Address) -> Bool {
   step = plan.steps.get(page) else return false
-  not state.directory.allows(plan, page, step)
-    or state.change_sets.is_stale(id, page, plan.index_name)
+  not state.directory.allows(plan, page, step) or is_stale(state, id, page)
 }
 
 // Whether a former address, another site, or a link that outlasts the plan leads to a page.
@@ -334,14 +334,13 @@ pub spec fn has_visitors(state: State, plan: Plan, page: Address, hosts: [Host])
 
 // A stale step has its `stale` line, whatever else is wrong with it, unless its page has left.
 pub spec fn warns_if_stale(lines: [Text], state: State, id: ChangeId, page: Address) -> Bool {
-  if state.directory.is_live(page) and state.is_stale(id, page) {
+  if state.directory.is_live(page) and is_stale(state, id, page) {
     any altered: Address { lines.has(stale_line(page, altered)) }
   }
 }
 
 // The problems with these pages' steps.
 pub fn problems(state: State, id: ChangeId, plan: Plan, pages: [Address]) -> List<Text> {
-  proved require plan.index_name == state.directory.index_name
   claim result.is_empty() == every page in pages { not has_problem(state, id, plan, page) }
   claim every page in pages { warns_if_stale(result, state, id, page) }
 
@@ -353,13 +352,11 @@ pub fn problems(state: State, id: ChangeId, plan: Plan, pages: [Address]) -> Lis
 
 // `stale` comes first, since the advice for another problem may be about the wrong page.
 fn problems_with(state: State, id: ChangeId, plan: Plan, page: Address) -> List<Text> {
-  proved require plan.index_name == state.directory.index_name
   claim result.is_empty() == not has_problem(state, id, plan, page)
   claim warns_if_stale(result, state, id, page)
 
   var lines = List<Text>()
-  if state.directory.is_live(page)
-      and state.change_sets.stale_address(id, page, plan.index_name) is some(altered) {
+  if state.directory.is_live(page) and staleness.cause(state, id, page) is some(altered) {
     lines.push(stale_line(page, altered))
   }
 

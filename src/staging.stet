@@ -4,6 +4,7 @@ import ./address { Address }
 import ./change_sets { ChangeId, ChangeSets }
 import ./plan { Plan, Step, Successor }
 import ./rejection { Rejection }
+import ./staleness { is_stale }
 import ./state { State }
 
 pub type Pages = one(Address) | under(folder: Address)
@@ -57,7 +58,7 @@ pub spec fn can_only_mean(state: State, id: ChangeId, name: Address, page: Addre
   index_name = state.directory.index_name
   state.change_sets.step(id, page) is some(:move(to, _))
     and to == name
-    and not state.is_stale(id, page)
+    and not is_stale(state, id, page)
     and every other: Address {
       if state.change_sets.step(id, other) is some(step) and step.claims(name, index_name) {
         other == page
@@ -71,7 +72,7 @@ pub fn stage(edit state: State, id: ChangeId, instruction: Instruction) -> List<
   claim if succeeds {
     every any_id: ChangeId {
       every page: Address {
-        if (old state).is_stale(any_id, page) and not instruction.gives_by_name(page) {
+        if is_stale(old state, any_id, page) and not instruction.gives_by_name(page) {
           state.change_sets.has_step_of(old state.change_sets, any_id, any_id, page)
         }
       }
@@ -147,8 +148,7 @@ pub fn transfer(edit state: State, from: ChangeId, to: ChangeId, pages: Pages) -
   claim if succeeds {
     every page: Address {
       if pages.include(page) and was.step(from, page) is not none {
-        state.change_sets.is_stale(to, page, state.directory.index_name)
-          == was.is_stale(from, page, state.directory.index_name)
+        is_stale(state, to, page) == is_stale(old state, from, page)
       }
     }
   }
@@ -219,7 +219,7 @@ fn steps_for(state: State, id: ChangeId, instruction: Instruction) -> List<(Addr
 
   claim if succeeds {
     every (page, _) in result {
-      instruction.gives_by_name(page) or not state.is_stale(id, page)
+      instruction.gives_by_name(page) or not is_stale(state, id, page)
     }
   }
 
@@ -253,7 +253,7 @@ fn steps_for(state: State, id: ChangeId, instruction: Instruction) -> List<(Addr
           .filter(
             ((page, _)) => plan.steps.get(page) is none | some(:retire(:undecided))
               and step.successor() != some(page)
-              and state.change_sets.stale_address(id, page, plan.index_name) is none
+              and staleness.cause(state, id, page) is none
           )
       }
     }
@@ -271,9 +271,7 @@ fn page_called(state: State, id: ChangeId, plan: Plan, name: Address) -> Address
 
   moves = plan.moves_claiming(name)
   if not moves.any(((_, step)) => step.destination() == some(name)) { fail Rejection.no_page }
-  if moves is [(page, _)] and state.change_sets.stale_address(id, page, plan.index_name) is none {
-    return page
-  }
+  if moves is [(page, _)] and staleness.cause(state, id, page) is none { return page }
 
   fail Rejection.ambiguous(moves)
 }

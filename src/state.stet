@@ -24,15 +24,6 @@ pub spec fn State.has_plan(self, id: ChangeId, plan: Plan) -> Bool {
     and every page: Address { plan.steps.get(page) == @change_sets.step(id, page) }
 }
 
-pub spec fn State.is_stale(self, id: ChangeId, page: Address) -> Bool {
-  @change_sets.is_stale(id, page, @directory.index_name)
-}
-
-// If a page's step was stale earlier, then it still is, or it has been removed.
-pub spec fn State.stays_stale(self, earlier: State, id: ChangeId, page: Address) -> Bool {
-  if earlier.is_stale(id, page) { @is_stale(id, page) or @change_sets.step(id, page) is none }
-}
-
 pub const database = saved_state.Database<State>.new()
 
 pub State is saved_state.Stored {

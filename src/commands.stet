@@ -3,6 +3,7 @@
 import ./address { Address, is_alias_for }
 import ./change_sets { ChangeId, ChangeSet }
 import ./links { Link, Referrer }
+import ./proposal { Proposal }
 import ./protocol { Command }
 import ./publishing
 import ./rejection { Rejection }
@@ -143,7 +144,7 @@ pub fn run(edit state: State, edit session: Session, command: Command, now: Mome
       id = session.change_id()
       steps = staging.stage(edit state, id, instruction)
       lines = reply.step_lines(steps)
-      problems = review.problems(state, id, state.plan(id), steps.map(step => step.0))
+      problems = review.problems(Proposal(state, id), steps.map(step => step.0))
       reply.ok("staged {steps.size.with_noun("step", "steps")}", lines + problems)
     }
     :undo(pages) => {
@@ -152,11 +153,11 @@ pub fn run(edit state: State, edit session: Session, command: Command, now: Mome
     }
     :transfer(pages, to) => {
       sent = staging.transfer(edit state, session.change_id(), to, pages)
-      plan = state.plan(to)
-      lines = sent.map(page => reply.step_line(page, plan.steps[page]))
+      receiver = Proposal(state, to)
+      lines = sent.map(page => reply.step_line(page, receiver.plan.steps[page]))
       reply.ok(
         "transferred {sent.size.with_noun("step", "steps")} to change set {to}",
-        lines + review.problems(state, to, plan, sent),
+        lines + review.problems(receiver, sent),
       )
     }
   }

@@ -8,6 +8,7 @@ import ./directory { Conflict, Directory }
 import ./href { Host }
 import ./links { Inbound, Link, Links, Referrer }
 import ./plan { Plan, Step }
+import ./proposal { Proposal }
 import ./rejection { Rejection }
 import ./relinking { Relink }
 import ./reply
@@ -50,7 +51,8 @@ pub fn Review.new(state: State, id: ChangeId, hosts: [Host]) -> Review {
     lists_redirects(result.redirects, state.directory, result.plan)
   }
 
-  plan = state.plan(id)
+  proposal = Proposal(state, id)
+  plan = proposal.plan
   if not state.directory.has_room_for(plan) { fail Rejection.full }
 
   var budget = Budget()
@@ -62,10 +64,10 @@ pub fn Review.new(state: State, id: ChangeId, hosts: [Host]) -> Review {
   Review {
     id,
     redirects: redirect_lines(state.directory, plan, edit budget),
-    problems: problems(state, id, plan, plan.steps.keys()),
+    problems: problems(proposal, plan.steps.keys()),
     questions: questions(state, plan, hosts),
     size: budget.spent,
-    plan,
+    plan: proposal.into_plan(),
     relinks,
     effects,
   }
@@ -340,27 +342,31 @@ pub spec fn warns_if_stale(lines: [Text], state: State, id: ChangeId, page: Addr
 }
 
 // The problems with these pages' steps.
-pub fn problems(state: State, id: ChangeId, plan: Plan, pages: [Address]) -> List<Text> {
-  claim result.is_empty() == every page in pages { not has_problem(state, id, plan, page) }
-  claim every page in pages { warns_if_stale(result, state, id, page) }
+pub fn problems(proposal: Proposal, pages: [Address]) -> List<Text> {
+  claim result.is_empty() == every page in pages {
+    not has_problem(proposal.state, proposal.id, proposal.plan, page)
+  }
+
+  claim every page in pages { warns_if_stale(result, proposal.state, proposal.id, page) }
 
   var lines = List<Text>()
-  for page in pages { lines.append(problems_with(state, id, plan, page)) }
+  for page in pages { lines.append(problems_with(proposal, page)) }
 
   lines
 }
 
 // `stale` comes first, since the advice for another problem may be about the wrong page.
-fn problems_with(state: State, id: ChangeId, plan: Plan, page: Address) -> List<Text> {
-  claim result.is_empty() == not has_problem(state, id, plan, page)
-  claim warns_if_stale(result, state, id, page)
+fn problems_with(proposal: Proposal, page: Address) -> List<Text> {
+  claim result.is_empty() == not has_problem(proposal.state, proposal.id, proposal.plan, page)
+  claim warns_if_stale(result, proposal.state, proposal.id, page)
 
+  directory = proposal.state.directory
   var lines = List<Text>()
-  if state.directory.is_live(page) and staleness.cause(state, id, page) is some(altered) {
+  if directory.is_live(page) and proposal.stale_address(page) is some(altered) {
     lines.push(stale_line(page, altered))
   }
 
-  if state.directory.conflict(plan, page, plan.steps[page]) is some(conflict) {
+  if directory.conflict(proposal.plan, page, proposal.plan.steps[page]) is some(conflict) {
     lines.push("problem {page} {explain(conflict)}")
   }
 

@@ -3,6 +3,7 @@
 import ./address { Address }
 import ./change_sets { ChangeId, ChangeSets }
 import ./plan { Plan, Step, Successor }
+import ./proposal { Proposal }
 import ./rejection { Rejection }
 import ./staleness { is_stale }
 import ./state { State }
@@ -223,7 +224,8 @@ fn steps_for(state: State, id: ChangeId, instruction: Instruction) -> List<(Addr
     }
   }
 
-  plan = state.plan(id)
+  proposal = Proposal(state, id)
+  plan = proposal.plan
   match instruction {
     :move(page, to, may_take_over) => {
       // Agreeing to a takeover doesn't cover a page that only gets the address later.
@@ -241,11 +243,10 @@ fn steps_for(state: State, id: ChangeId, instruction: Instruction) -> List<(Addr
 
       steps
     }
-    :merge(page, into) => [(page, :merge(page_called(state, id, plan, into)))]
+    :merge(page, into) => [(page, :merge(page_called(proposal, into)))]
     :retire(pages, named) => {
-      step: Step = :retire(
-        if named is :page(name) { :page(page_called(state, id, plan, name)) } else { named }
-      )
+      step: Step =
+        :retire(if named is :page(name) { :page(page_called(proposal, name)) } else { named })
       match pages {
         :one(page) => [(page, step)]
         :under(folder) => state.directory.pages_under(folder)
@@ -253,7 +254,7 @@ fn steps_for(state: State, id: ChangeId, instruction: Instruction) -> List<(Addr
           .filter(
             ((page, _)) => plan.steps.get(page) is none | some(:retire(:undecided))
               and step.successor() != some(page)
-              and staleness.cause(state, id, page) is none
+              and not proposal.has_stale_step(page)
           )
       }
     }
@@ -262,16 +263,15 @@ fn steps_for(state: State, id: ChangeId, instruction: Instruction) -> List<(Addr
 
 // An editor may name a successor by the address that it has now, or the one that it's moving to,
 // but not by an alias.
-fn page_called(state: State, id: ChangeId, plan: Plan, name: Address) -> Address {
-  proved require state.has_plan(id, plan)
-  claim if succeeds { can_only_mean(state, id, name, result) }
+fn page_called(proposal: Proposal, name: Address) -> Address {
+  claim if succeeds { can_only_mean(proposal.state, proposal.id, name, result) }
 
-  if state.directory.is_live(name) { return name }
-  if state.directory.is_an_alias(name) { fail Rejection.no_page }
+  if proposal.state.directory.is_live(name) { return name }
+  if proposal.state.directory.is_an_alias(name) { fail Rejection.no_page }
 
-  moves = plan.moves_claiming(name)
+  moves = proposal.plan.moves_claiming(name)
   if not moves.any(((_, step)) => step.destination() == some(name)) { fail Rejection.no_page }
-  if moves is [(page, _)] and staleness.cause(state, id, page) is none { return page }
+  if moves is [(page, _)] and not proposal.has_stale_step(page) { return page }
 
   fail Rejection.ambiguous(moves)
 }

@@ -49,7 +49,7 @@ pub fn parse_index_name(text: Str) -> IndexName? {
 // /f/name is left out if it's too long to be an address.
 pub fn aliases(page: Address, index_name: IndexName?) -> List<Address> {
   claim every address: Address {
-    result.has(address) == is_alias_for(address, page, index_name)
+    result.has(address) == would_be_alias_of(address, page, index_name)
   }
 
   name = index_name else return []
@@ -59,11 +59,13 @@ pub fn aliases(page: Address, index_name: IndexName?) -> List<Address> {
 }
 
 // A page at /f/ or /f/name has all of /f, /f/ and /f/name. Its aliases are those it isn't at.
-pub spec fn is_alias_for(address: Address, page: Address, index_name: IndexName?) -> Bool {
-  index_name is some(name) and address != page and is_one_of_three(address, page, name)
+// This goes by spelling alone, whatever the directory has recorded.
+pub spec fn would_be_alias_of(address: Address, page: Address, index_name: IndexName?) -> Bool {
+  index_name is some(name) and address != page and names_same_folder(address, page, name)
 }
 
-pub spec fn is_one_of_three(address: Address, page: Address, name: IndexName) -> Bool {
+// Whether the page is at /f/ or /f/name, and the address is /f, /f/ or /f/name.
+pub spec fn names_same_folder(address: Address, page: Address, name: IndexName) -> Bool {
   opaque
   ending = if page.ends_with("/") { "/".bytes } else { "/".bytes + name.bytes }
   if not page.bytes.ends_with(ending) { return false }

@@ -1,5 +1,5 @@
 // What stands in the way of giving the site's pages their aliases.
-import ./address { Address, IndexName, aliases, is_alias_for }
+import ./address { Address, IndexName, aliases, would_be_alias_of }
 import ./directory { Directory }
 import ./rejection { Clash }
 
@@ -7,9 +7,9 @@ import ./rejection { Clash }
 pub spec fn can_have_aliases(directory: Directory, pages: [Address], name: IndexName) -> Bool {
   every page in pages {
     every address: Address {
-      if is_alias_for(address, page, name) {
+      if would_be_alias_of(address, page, name) {
         (directory.entries.row(address) is none or directory.redirects(address, page))
-          and every rival in pages { rival == page or not is_alias_for(address, rival, name) }
+          and every rival in pages { rival == page or not would_be_alias_of(address, rival, name) }
       }
     }
   }
@@ -26,7 +26,7 @@ pub fn find(directory: Directory, pages: [Address], name: IndexName) -> List<Cla
     invariant if found.is_empty() {
       every earlier in pages[..done] {
         every address: Address {
-          if is_alias_for(address, earlier, name) {
+          if would_be_alias_of(address, earlier, name) {
             is_clear(directory, pages, earlier, address, name)
           }
         }
@@ -63,7 +63,9 @@ spec fn is_clear(
 ) -> Bool {
   if directory.entries.row(address) is not none { return directory.redirects(address, page) }
   every rival in pages {
-    if is_alias_for(address, rival, name) { rival == page or is_alias_for(rival, page, name) }
+    if would_be_alias_of(address, rival, name) {
+      rival == page or would_be_alias_of(rival, page, name)
+    }
   }
 }
 
@@ -71,7 +73,9 @@ spec fn is_clear(
 fn would_be_owners(pages: [Address], name: IndexName) -> Map<Address, List<Address>> {
   claim every page in pages {
     every address: Address {
-      if is_alias_for(address, page, name) { result.get(address) is some(all) and all.has(page) }
+      if would_be_alias_of(address, page, name) {
+        result.get(address) is some(all) and all.has(page)
+      }
     }
   }
 
@@ -96,7 +100,7 @@ fn would_be_owners(pages: [Address], name: IndexName) -> Map<Address, List<Addre
 // Two folders' pages can want one address, as /f/ and /f/name/ do. Pages at /f/ and /f/name both
 // want /f too, but that isn't listed, since they already clash with each other.
 fn is_elsewhere(rival: Address, page: Address, name: IndexName) -> Bool {
-  claim result == (rival != page and not is_alias_for(rival, page, name))
+  claim result == (rival != page and not would_be_alias_of(rival, page, name))
 
   rival != page and not aliases(page, name).has(rival)
 }

@@ -1,6 +1,6 @@
 // The commands that write. Each one edits a draft of the State, which is discarded if the command
 // is rejected, so a command doesn't have to undo its earlier edits.
-import ./address { Address, is_alias_for }
+import ./address { Address, would_be_alias_of }
 import ./change_sets { ChangeId, ChangeSet }
 import ./links { Link, Referrer }
 import ./proposal { Proposal }
@@ -58,10 +58,10 @@ pub fn run(edit state: State, edit session: Session, command: Command, now: Mome
         :put(page, title) => if page == address {
           was is none | some(:live(_)) and state.directory.entries.row(page) == some(:live(title))
         } else {
-          was is none and is_alias_for(address, page, state.directory.index_name)
+          was is none and would_be_alias_of(address, page, state.directory.index_name)
         }
         :former(former, _) => was is none
-          and (former == address or is_alias_for(address, former, state.directory.index_name))
+          and (former == address or would_be_alias_of(address, former, state.directory.index_name))
         :index(_) => state.directory.keeps_or_makes_alias(old state.directory, address)
         else => false
       }

@@ -1,6 +1,6 @@
 // Every address that the site has ever had, and what a visitor finds there.
 import server/store
-import ./address { Address, IndexName, aliases, is_alias_for }
+import ./address { Address, IndexName, aliases, would_be_alias_of }
 import ./clashes
 import ./plan { Plan, Step }
 import ./rejection { Rejection }
@@ -68,8 +68,8 @@ pub spec fn Directory.is_one_hop(self) -> Bool {
 pub spec fn Directory.has_right_aliases(self) -> Bool {
   every page: Address {
     every address: Address {
-      @is_alias(address, page)
-        == (@entries.row(page) is some(:live(_)) and is_alias_for(address, page, @index_name))
+      @is_recorded_alias_of(address, page)
+        == (@entries.row(page) is some(:live(_)) and would_be_alias_of(address, page, @index_name))
     }
   }
 }
@@ -86,7 +86,7 @@ pub spec fn Directory.remembers(self, earlier: Directory) -> Bool {
 
 pub fn Directory.is_live(self, address: Address) -> Bool { @entries.get(address) is some(:live(_)) }
 
-pub fn Directory.is_an_alias(self, address: Address) -> Bool {
+pub fn Directory.is_any_pages_alias(self, address: Address) -> Bool {
   @entries.get(address) is some(:alias(_))
 }
 
@@ -95,13 +95,13 @@ pub fn Directory.page_at(self, address: Address) -> Address? {
   (try @entries.get(address)).page(address)
 }
 
-pub spec fn Directory.is_alias(self, address: Address, page: Address) -> Bool {
+pub spec fn Directory.is_recorded_alias_of(self, address: Address, page: Address) -> Bool {
   @entries.row(address) is some(:alias(of)) and of == page
 }
 
 // A page's aliases, in order.
 pub fn Directory.aliases_of(self, page: Address) -> List<Address> {
-  claim every address: Address { result.has(address) == @is_alias(address, page) }
+  claim every address: Address { result.has(address) == @is_recorded_alias_of(address, page) }
 
   @entries.all_with_key(it => it.alias, page).keys()
 }
@@ -125,7 +125,7 @@ pub fn Directory.addresses_of(self, page: Address) -> List<Address> {
 }
 
 pub spec fn Directory.is_address_of(self, address: Address, page: Address) -> Bool {
-  address == page or @is_alias(address, page) or @redirects(address, page)
+  address == page or @is_recorded_alias_of(address, page) or @redirects(address, page)
 }
 
 // The live pages in a folder and in all the folders below it, in order of address.
@@ -152,7 +152,7 @@ pub fn Directory.put_page(edit self, address: Address, title: Title) {
   claim every other: Address {
     other == address
       or @entries.row(other) == (old @entries).row(other)
-      or ((old @entries).row(other) is none and is_alias_for(other, address, @index_name))
+      or ((old @entries).row(other) is none and would_be_alias_of(other, address, @index_name))
   }
 
   if not @is_live(address) {
@@ -175,7 +175,7 @@ pub fn Directory.add_former(edit self, address: Address, successor: Address?) {
   claim every other: Address {
     @entries.row(other) == (old @entries).row(other)
       or ((old @entries).row(other) is none
-        and (other == address or is_alias_for(other, address, @index_name)))
+        and (other == address or would_be_alias_of(other, address, @index_name)))
   }
 
   @check_can_add(address)
@@ -221,12 +221,12 @@ pub fn Directory.set_index_name(edit self, name: IndexName) {
 
 fn Directory.add_all_aliases(edit self, pages: [Address]) {
   claim every address: Address {
-    if every page in pages { not is_alias_for(address, page, @index_name) } {
+    if every page in pages { not would_be_alias_of(address, page, @index_name) } {
       @entries.row(address) == (old @entries).row(address)
     } else {
       @entries.row(address) is some(:alias(page))
         and pages.has(page)
-        and is_alias_for(address, page, @index_name)
+        and would_be_alias_of(address, page, @index_name)
     }
   }
 
@@ -251,13 +251,13 @@ fn Directory.bring_in_all(edit self, addresses: [Address]) {
 pub spec fn Directory.keeps_or_makes_alias(self, earlier: Directory, address: Address) -> Bool {
   was = earlier.entries.row(address) else return true
   @entries.row(address) == some(was)
-    or (was is :moved(page) | :replaced(page) and @is_alias(address, page))
+    or (was is :moved(page) | :replaced(page) and @is_recorded_alias_of(address, page))
 }
 
 fn Directory.add_aliases(edit self, page: Address) {
   claim every address: Address {
     @entries.row(address)
-      == if is_alias_for(address, page, @index_name) {
+      == if would_be_alias_of(address, page, @index_name) {
         some(:alias(page))
       } else {
         (old @entries).row(address)
@@ -272,11 +272,12 @@ fn Directory.add_aliases(edit self, page: Address) {
 fn Directory.bring_in_aliases(edit self, former: Address, entry: Entry) {
   claim every address: Address {
     @entries.row(address)
-      == if (old @entries).row(address) is none and is_alias_for(address, former, @index_name) {
-        some(entry)
-      } else {
-        (old @entries).row(address)
-      }
+      == if (old @entries).row(address) is none
+          and would_be_alias_of(address, former, @index_name) {
+            some(entry)
+          } else {
+            (old @entries).row(address)
+          }
   }
 
   for address in aliases(former, @index_name) {
@@ -474,7 +475,8 @@ pub fn Directory.reorganize(edit self, plan: Plan) {
       and before.allows_claim(address, plan, page, step)
       and plan.arrivals.get(to) == some(page)
       and @entries.row(to) == before.entries.row(page)
-      and (address == to or (@is_alias(address, to) and is_alias_for(address, to, @index_name)))
+      and (address == to
+        or (@is_recorded_alias_of(address, to) and would_be_alias_of(address, to, @index_name)))
   }
 
   prove every page, step in plan.steps {

@@ -1,6 +1,6 @@
 // What a reorganization does to each page. Its steps all happen at once, so every page in them is
 // named by the address that it has beforehand.
-import ./address { Address, IndexName, aliases, is_alias_for }
+import ./address { Address, IndexName, aliases, would_be_alias_of }
 
 pub type Successor = undecided | gone | page(Address)
 
@@ -20,7 +20,7 @@ pub fn Step.successor(self) -> Address? {
 
 // A move claims its destination, and the aliases that its page will have there.
 pub spec fn Step.claims(self, address: Address, index_name: IndexName?) -> Bool {
-  self is :move(to, _) and (address == to or is_alias_for(address, to, index_name))
+  self is :move(to, _) and (address == to or would_be_alias_of(address, to, index_name))
 }
 
 // The destination comes first.

@@ -1,5 +1,5 @@
 // Makes a reviewed change set live.
-import ./address { Address, is_alias_for }
+import ./address { Address, would_be_alias_of }
 import ./directory
 import ./href { Host }
 import ./links { Link, Links }
@@ -143,7 +143,7 @@ pub fn publish(edit state: State, session: Session, code: Str, now: Moment) -> R
           and reviewed.plan.promised(reached) is some(home) {
         prove state.directory.entries.row(home) is some(:live(_))
         prove Link { page, href }.target(session.hosts) is some(asked)
-          and (asked == home or is_alias_for(asked, home, reviewed.plan.index_name))
+          and (asked == home or would_be_alias_of(asked, home, reviewed.plan.index_name))
         prove Link { page, href }.target(session.hosts) is some(asked)
           and state.directory.leads_to(asked) == some(home)
       }

@@ -1,5 +1,5 @@
 // What a plan does to the links on the site's pages.
-import ./address { Address, aliases, is_alias_for }
+import ./address { Address, aliases, would_be_alias_of }
 import ./budget { Budget }
 import ./directory { Directory }
 import ./href { Host }
@@ -38,7 +38,7 @@ pub spec fn Relink.is_right(self, directory: Directory, plan: Plan, hosts: [Host
   if directory.leads_to(was) is some(page)
       and plan.promised(page) is some(home)
       and href.target(@link.href, holder, hosts) is some(asked)
-      and is_alias_for(asked, home, plan.index_name) {
+      and would_be_alias_of(asked, home, plan.index_name) {
     return @href == some(@link.href)
   }
 
@@ -227,7 +227,7 @@ fn href_after(directory: Directory, plan: Plan, link: Link, page: Address, hosts
     if result is some(written) {
       plan.promised(old_page) is some(home)
         and if href.target(link.href, page, hosts) is some(asked)
-            and is_alias_for(asked, home, plan.index_name) {
+            and would_be_alias_of(asked, home, plan.index_name) {
               written == link.href
             } else {
               href.target(written, page, hosts) == some(home)

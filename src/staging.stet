@@ -199,7 +199,7 @@ fn staged_pages(state: State, id: ChangeId, pages: Pages) -> List<Address> {
   })
 
   if matching.is_empty() {
-    if pages is :one(named) and state.directory.is_an_alias(named) { fail Rejection.no_page }
+    if pages is :one(named) and state.directory.is_any_pages_alias(named) { fail Rejection.no_page }
     fail Rejection.no_match
   }
 
@@ -267,7 +267,7 @@ fn page_called(proposal: Proposal, name: Address) -> Address {
   claim if succeeds { can_only_mean(proposal.state, proposal.id, name, result) }
 
   if proposal.state.directory.is_live(name) { return name }
-  if proposal.state.directory.is_an_alias(name) { fail Rejection.no_page }
+  if proposal.state.directory.is_any_pages_alias(name) { fail Rejection.no_page }
 
   moves = proposal.plan.moves_claiming(name)
   if not moves.any(((_, step)) => step.destination() == some(name)) { fail Rejection.no_page }

@@ -1,9 +1,10 @@
 // Every address that the site has ever had, and what a visitor finds there.
+part indexing
+
 import server/store
 import ./address { Address, IndexName, aliases, would_be_alias_of }
-import ./clashes
 import ./plan { Plan, Step }
-import ./rejection { Rejection }
+import ./rejection { Clash, Rejection }
 
 pub const max_addresses = 500_000
 
@@ -190,68 +191,6 @@ pub fn Directory.add_former(edit self, address: Address, successor: Address?) {
 fn Directory.check_can_add(self, address: Address) {
   if @entries.has(address) { fail Rejection.taken }
   if @entries.size() >= max_addresses { fail Rejection.full }
-}
-
-// Gives every page its aliases, for good.
-pub fn Directory.set_index_name(edit self, name: IndexName) {
-  claim if succeeds { @index_name == some(name) }
-  claim if old @index_name is not none { @index_name == old @index_name }
-  claim if succeeds and (old self).is_sound() { @is_sound() }
-  claim @remembers(old self)
-  claim every address: Address { @keeps_or_makes_alias(old self, address) }
-
-  if @index_name == some(name) { return }
-  if @index_name is not none { fail Rejection.other_index }
-
-  addresses = @entries.all().keys()
-  pages = addresses.filter(address => @is_live(address))
-  all = clashes.find(self, pages, name)
-  if not all.is_empty() { fail Rejection.alias_clash(all) }
-
-  spec before = self
-  prove every page: Address { pages.has(page) == (@entries.row(page) is some(:live(_))) }
-  @index_name = name
-  @add_all_aliases(pages)
-  prove every address: Address { @keeps_or_makes_alias(before, address) }
-  prove if before.is_sound() { @is_one_hop() }
-  prove if before.is_sound() { @has_right_aliases() }
-  @bring_in_all(addresses)
-  @check_size()
-}
-
-fn Directory.add_all_aliases(edit self, pages: [Address]) {
-  claim every address: Address {
-    if every page in pages { not would_be_alias_of(address, page, @index_name) } {
-      @entries.row(address) == (old @entries).row(address)
-    } else {
-      @entries.row(address) is some(:alias(page))
-        and pages.has(page)
-        and would_be_alias_of(address, page, @index_name)
-    }
-  }
-
-  for page in pages { @add_aliases(page) }
-}
-
-// The addresses are in order, so /f/ brings in /f before /f/name can.
-fn Directory.bring_in_all(edit self, addresses: [Address]) {
-  claim if (old self).is_sound() { @is_sound() }
-  claim every address: Address {
-    (old @entries).row(address) is none or @entries.row(address) == (old @entries).row(address)
-  }
-
-  for address in addresses {
-    if @entries.get(address) is some(entry) and entry.is_former() {
-      @bring_in_aliases(address, entry)
-    }
-  }
-}
-
-// Whether an address that was known is as it was, or is now an alias of the page it redirected to.
-pub spec fn Directory.keeps_or_makes_alias(self, earlier: Directory, address: Address) -> Bool {
-  was = earlier.entries.row(address) else return true
-  @entries.row(address) == some(was)
-    or (was is :moved(page) | :replaced(page) and @is_recorded_alias_of(address, page))
 }
 
 fn Directory.add_aliases(edit self, page: Address) {

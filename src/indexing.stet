@@ -1,10 +1,72 @@
-// What stands in the way of giving the site's pages their aliases.
-import ./address { Address, IndexName, aliases, would_be_alias_of }
-import ./directory { Directory }
-import ./rejection { Clash }
+// INDEX, which gives the site's pages their aliases unless something stands in the way.
+part of directory
+
+// Gives every page its aliases, for good.
+pub fn Directory.set_index_name(edit self, name: IndexName) {
+  claim if succeeds { @index_name == some(name) }
+  claim if old @index_name is not none { @index_name == old @index_name }
+  claim if succeeds and (old self).is_sound() { @is_sound() }
+  claim @remembers(old self)
+  claim every address: Address { @keeps_or_makes_alias(old self, address) }
+
+  if @index_name == some(name) { return }
+  if @index_name is not none { fail Rejection.other_index }
+
+  addresses = @entries.all().keys()
+  pages = addresses.filter(address => @is_live(address))
+  all = find_clashes(self, pages, name)
+  if not all.is_empty() { fail Rejection.alias_clash(all) }
+
+  spec before = self
+  prove every page: Address { pages.has(page) == (@entries.row(page) is some(:live(_))) }
+  @index_name = name
+  @add_all_aliases(pages)
+  prove every address: Address { @keeps_or_makes_alias(before, address) }
+  prove if before.is_sound() { @is_one_hop() }
+  prove if before.is_sound() { @has_right_aliases() }
+  @bring_in_all(addresses)
+  @check_size()
+}
+
+fn Directory.add_all_aliases(edit self, pages: [Address]) {
+  claim every address: Address {
+    if every page in pages { not would_be_alias_of(address, page, @index_name) } {
+      @entries.row(address) == (old @entries).row(address)
+    } else {
+      @entries.row(address) is some(:alias(page))
+        and pages.has(page)
+        and would_be_alias_of(address, page, @index_name)
+    }
+  }
+
+  for page in pages { @add_aliases(page) }
+}
+
+// The addresses are in order, so /f/ brings in /f before /f/name can.
+fn Directory.bring_in_all(edit self, addresses: [Address]) {
+  claim if (old self).is_sound() { @is_sound() }
+  claim every address: Address {
+    (old @entries).row(address) is none or @entries.row(address) == (old @entries).row(address)
+  }
+
+  for address in addresses {
+    if @entries.get(address) is some(entry) and entry.is_former() {
+      @bring_in_aliases(address, entry)
+    }
+  }
+}
+
+// Whether an address that was known is as it was, or is now an alias of the page it redirected to.
+pub spec fn Directory.keeps_or_makes_alias(self, earlier: Directory, address: Address) -> Bool {
+  was = earlier.entries.row(address) else return true
+  @entries.row(address) == some(was)
+    or (was is :moved(page) | :replaced(page) and @is_recorded_alias_of(address, page))
+}
+
+// ## Clashes
 
 // Each would-be alias is free or redirects to its page, and no other page would have it.
-pub spec fn can_have_aliases(directory: Directory, pages: [Address], name: IndexName) -> Bool {
+spec fn can_have_aliases(directory: Directory, pages: [Address], name: IndexName) -> Bool {
   every page in pages {
     every address: Address {
       if would_be_alias_of(address, page, name) {
@@ -16,7 +78,7 @@ pub spec fn can_have_aliases(directory: Directory, pages: [Address], name: Index
 }
 
 // The clashes that these pages would have under an index name, in order.
-pub fn find(directory: Directory, pages: [Address], name: IndexName) -> List<Clash> {
+fn find_clashes(directory: Directory, pages: [Address], name: IndexName) -> List<Clash> {
   proved require every page in pages { directory.is_live(page) }
   claim if result.is_empty() { can_have_aliases(directory, pages, name) }
 

@@ -139,5 +139,6 @@ test "a review foresees that the site has no room for the new addresses" {
   line = console.approve()
   console.run(line)
   expect console.rejection("PUT /c C") == "full" and console.rejection("FORMER /c GONE") == "full"
+  expect console.rejection("FORMER /c /nowhere") == "full"
   expect console.publish("MOVE /x /a").ends_with("\nOK published change set 2")
 }

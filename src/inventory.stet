@@ -37,18 +37,17 @@ pub fn Directory.add_former(edit self, address: Address, successor: Address?) {
         and (other == address or would_be_alias_of(other, address, @index_name)))
   }
 
-  @check_can_add(address)
+  if @entries.has(address) { fail Rejection.taken }
+
+  // A site that's full already says so before it says that the successor is unknown. The check at
+  // the end is for the addresses that this one brings in.
+  if @entries.size() >= max_addresses { fail Rejection.full }
   if successor is some(unknown) and not @entries.has(unknown) { fail Rejection.no_page }
   page = if successor is some(known) { @page_at(known) } else { none }
   entry: Entry = if page is some(live) { :replaced(live) } else { :gone }
   @entries.put(address, entry)
   @bring_in_aliases(address, entry)
   @check_size()
-}
-
-fn Directory.check_can_add(self, address: Address) {
-  if @entries.has(address) { fail Rejection.taken }
-  if @entries.size() >= max_addresses { fail Rejection.full }
 }
 
 fn Directory.add_aliases(edit self, page: Address) {

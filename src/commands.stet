@@ -13,6 +13,7 @@ import ./session { Session }
 import ./staging
 import ./staleness
 import ./state { State }
+import ./unstaging
 
 // Returns the reply.
 pub fn run(edit state: State, edit session: Session, command: Command, now: Moment) -> Text {
@@ -33,7 +34,7 @@ pub fn run(edit state: State, edit session: Session, command: Command, now: Mome
         and staging.stages_only(old state, state.change_sets, id, instruction)
     } else if command is :transfer(pages, to) {
       old session.selected is some(id)
-        and staging.transfers_exactly(old state.change_sets, state.change_sets, id, to, pages)
+        and unstaging.transfers_exactly(old state.change_sets, state.change_sets, id, to, pages)
     } else {
       state.change_sets.has_no_new_steps(old state.change_sets)
     }
@@ -148,11 +149,11 @@ pub fn run(edit state: State, edit session: Session, command: Command, now: Mome
       reply.ok("staged {steps.size.with_noun("step", "steps")}", lines + problems)
     }
     :undo(pages) => {
-      count = staging.undo(edit state, session.change_id(), pages)
+      count = unstaging.undo(edit state, session.change_id(), pages)
       reply.ok("removed {count.with_noun("step", "steps")}")
     }
     :transfer(pages, to) => {
-      sent = staging.transfer(edit state, session.change_id(), to, pages)
+      sent = unstaging.transfer(edit state, session.change_id(), to, pages)
       receiver = Proposal(state, to)
       lines = sent.map(page => reply.step_line(page, receiver.plan.steps[page]))
       reply.ok(

@@ -58,6 +58,11 @@ pub fn aliases(page: Address, index_name: IndexName?) -> List<Address> {
   forms.filter_map(form => Address.of(form)).filter(form => form != page)
 }
 
+// All the addresses that a page would have there, beginning with that one.
+pub fn with_aliases(page: Address, index_name: IndexName?) -> List<Address> {
+  [page] + aliases(page, index_name)
+}
+
 // A page at /f/ or /f/name has all of /f, /f/ and /f/name. Its aliases are those it isn't at.
 // This goes by spelling alone, whatever the directory has recorded.
 pub spec fn would_be_alias_of(address: Address, page: Address, index_name: IndexName?) -> Bool {

@@ -1,6 +1,6 @@
 // What a reorganization does to each page. Its steps all happen at once, so every page in them is
 // named by the address that it has beforehand.
-import ./address { Address, IndexName, aliases, would_be_alias_of }
+import ./address { Address, IndexName, with_aliases, would_be_alias_of }
 
 pub type Successor = undecided | gone | page(Address)
 
@@ -27,7 +27,7 @@ pub spec fn Step.claims(self, address: Address, index_name: IndexName?) -> Bool 
 pub fn Step.claimed(self, index_name: IndexName?) -> List<Address> {
   claim every address: Address { result.has(address) == @claims(address, index_name) }
 
-  if self is :move(to, _) { [to] + aliases(to, index_name) } else { [] }
+  if self is :move(to, _) { with_aliases(to, index_name) } else { [] }
 }
 
 // Whether an editor used this address in giving a page this step, or the step claims it.

@@ -1,8 +1,9 @@
 // Turns an editor's request into steps in a change set. A step is staged even if it has a conflict,
 // since a later one may clear that, as when two pages swap addresses.
-import ./address { Address }
+import ./address { Address, with_aliases }
 import ./change_sets { ChangeId, ChangeSets }
-import ./plan { Plan, Step, Successor }
+import ./directory { Directory }
+import ./plan { Step, Successor }
 import ./proposal { Proposal }
 import ./rejection { Rejection }
 import ./staleness { is_stale }
@@ -33,10 +34,7 @@ pub spec fn Instruction.asks_for(self, page: Address, step: Step) -> Bool {
     (:merge(named, _), :merge(_)) => named == page
     (:retire(pages, :gone), :retire(:gone))
       | (:retire(pages, :page(_)), :retire(:page(_)))
-      | (:retire(pages, :undecided), :retire(:undecided)) => match pages {
-        :one(named) => named == page
-        :under(folder) => page.starts_with(folder)
-      }
+      | (:retire(pages, :undecided), :retire(:undecided)) => pages.include(page)
     else => false
   }
 }
@@ -67,30 +65,6 @@ pub spec fn can_only_mean(state: State, id: ChangeId, name: Address, page: Addre
     }
 }
 
-// Returns the steps that were staged.
-pub fn stage(edit state: State, id: ChangeId, instruction: Instruction) -> List<(Address, Step)> {
-  claim if succeeds { stages_only(old state, state.change_sets, id, instruction) }
-  claim if succeeds {
-    every any_id: ChangeId {
-      every page: Address {
-        if is_stale(old state, any_id, page) and not instruction.gives_by_name(page) {
-          state.change_sets.has_step_of(old state.change_sets, any_id, any_id, page)
-        }
-      }
-    }
-  }
-
-  steps = steps_for(state, id, instruction)
-  if steps.is_empty() { fail Rejection.no_match }
-  for (page, step) in steps {
-    if not state.directory.is_live(page) { fail Rejection.no_page }
-    if step.destination() == some(page) or step.successor() == some(page) { fail Rejection.same }
-    state.change_sets.stage(id, page, step)
-  }
-
-  steps
-}
-
 // Each step that's new or staged again is in this change set, and the instruction asked for it.
 pub spec fn stages_only(
   before: State,
@@ -110,59 +84,96 @@ pub spec fn stages_only(
   }
 }
 
+// Returns the steps that were staged.
+pub fn stage(edit state: State, id: ChangeId, instruction: Instruction) -> List<(Address, Step)> {
+  claim if succeeds { stages_only(old state, state.change_sets, id, instruction) }
+  claim if succeeds {
+    every any_id: ChangeId {
+      every page: Address {
+        if is_stale(old state, any_id, page) and not instruction.gives_by_name(page) {
+          state.change_sets.has_step_of(old state.change_sets, any_id, any_id, page)
+        }
+      }
+    }
+  }
+
+  steps = steps_for(Proposal(state, id), instruction)
+  if steps.is_empty() { fail Rejection.no_match }
+  for (page, step) in steps {
+    if not state.directory.is_live(page) { fail Rejection.no_page }
+    if step.destination() == some(page) or step.successor() == some(page) { fail Rejection.same }
+    state.change_sets.stage(id, page, step)
+  }
+
+  steps
+}
+
 // A wildcard never overrides what an editor has already decided for a page, or a stale step.
-fn steps_for(state: State, id: ChangeId, instruction: Instruction) -> List<(Address, Step)> {
+fn steps_for(proposal: Proposal, instruction: Instruction) -> List<(Address, Step)> {
   claim if succeeds {
     every (page, step) in result { instruction.asks_for(page, step) }
   }
 
   claim if succeeds {
     every (_, step) in result {
-      if step.successor() is some(successor) { instruction.chooses(successor, state, id) }
+      if step.successor() is some(successor) {
+        instruction.chooses(successor, proposal.state, proposal.id)
+      }
     }
   }
 
   claim if succeeds {
     every (page, _) in result {
-      instruction.gives_by_name(page) or not is_stale(state, id, page)
+      instruction.gives_by_name(page) or not is_stale(proposal.state, proposal.id, page)
     }
   }
 
-  proposal = Proposal(state, id)
-  plan = proposal.plan
   match instruction {
-    :move(page, to, may_take_over) => {
-      // Agreeing to a takeover doesn't cover a page that only gets the address later.
-      claimed = Step.move(to, false).claimed(plan.index_name)
-      is_taken = claimed.any(address => state.directory.is_anothers(address, page))
-      [(page, :move(to, may_take_over and is_taken))]
-    }
-    :move_folder(folder, to) => {
-      var steps = List<(Address, Step)>()
-      for (page, _) in state.directory.pages_under(folder) {
-        if plan.steps.has(page) { continue }
-        destination = Address.of(to + page.trim_prefix(folder)) else fail Rejection.bad_address
-        steps.push((page, :move(destination, false)))
-      }
-
-      steps
-    }
+    :move(page, to, said_takeover) => [
+      (page, :move(to, said_takeover and would_take_over(proposal.state.directory, page, to))),
+    ]
+    :move_folder(folder, to) => folder_moves(proposal, folder, to)
     :merge(page, into) => [(page, :merge(page_called(proposal, into)))]
-    :retire(pages, named) => {
-      step: Step =
-        :retire(if named is :page(name) { :page(page_called(proposal, name)) } else { named })
-      match pages {
-        :one(page) => [(page, step)]
-        :under(folder) => state.directory.pages_under(folder)
-          .map(((page, _)) => (page, step))
-          .filter(
-            ((page, _)) => plan.steps.get(page) is none | some(:retire(:undecided))
-              and step.successor() != some(page)
-              and not proposal.has_stale_step(page)
-          )
-      }
-    }
+    :retire(:one(page), named) => [(page, retirement(proposal, named))]
+    :retire(:under(folder), named) =>
+      folder_retirements(proposal, folder, retirement(proposal, named))
   }
+}
+
+// A step keeps TAKEOVER only if it needs it now, so that the word doesn't cover a page that gets a
+// free address later.
+fn would_take_over(directory: Directory, page: Address, to: Address) -> Bool {
+  with_aliases(to, directory.index_name).any(address => directory.is_anothers(address, page))
+}
+
+// Skips each page that has a step.
+fn folder_moves(proposal: Proposal, folder: Address, to: Address) -> List<(Address, Step)> {
+  var steps = List<(Address, Step)>()
+  for (page, _) in proposal.state.directory.pages_under(folder) {
+    if proposal.plan.steps.has(page) { continue }
+    destination = Address.of(to + page.trim_prefix(folder)) else fail Rejection.bad_address
+    steps.push((page, :move(destination, false)))
+  }
+
+  steps
+}
+
+// Skips the successor, and each page that has a step, unless that's a retirement that has no answer
+// yet and isn't stale.
+fn folder_retirements(proposal: Proposal, folder: Address, step: Step) -> List<(Address, Step)> {
+  var steps = List<(Address, Step)>()
+  for (page, _) in proposal.state.directory.pages_under(folder) {
+    is_undecided = proposal.plan.steps.get(page) is none | some(:retire(:undecided))
+    if not is_undecided or step.successor() == some(page) { continue }
+    if proposal.has_stale_step(page) { continue }
+    steps.push((page, step))
+  }
+
+  steps
+}
+
+fn retirement(proposal: Proposal, named: Successor) -> Step {
+  :retire(if named is :page(name) { :page(page_called(proposal, name)) } else { named })
 }
 
 // An editor may name a successor by the address that it has now, or the one that it's moving to,

@@ -3,7 +3,7 @@
 //
 // Time is told by counting publications. A step has the count from when it was staged, and an
 // address has the count from when it was last altered.
-import ./address { Address, aliases }
+import ./address { Address, with_aliases }
 import ./change_sets { ChangeId, ChangeSets, Staged }
 import ./plan { Plan }
 import ./state { State }
@@ -60,7 +60,7 @@ pub fn cause(state: State, id: ChangeId, page: Address) -> Address? {
 pub fn record(edit change_sets: ChangeSets, published: Plan) {
   index_name = published.index_name
   for page, step in published.steps {
-    for address in [page] + aliases(page, index_name) + step.claimed(index_name) {
+    for address in with_aliases(page, index_name) + step.claimed(index_name) {
       change_sets.mark_changed_hands(address)
     }
 

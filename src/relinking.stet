@@ -23,8 +23,17 @@ pub spec fn is_affected_by(
   hosts: [Host],
 ) -> Bool {
   link.page == page
-    or link.reaches(page, directory, hosts)
-    or (link.target(hosts) is some(address) and step.claims(address, directory.index_name))
+    or (link.target(hosts) is some(address) and affects_links_to(directory, page, step, address))
+}
+
+// Whether an address leads to the step's page, or the step claims it.
+pub spec fn affects_links_to(
+  directory: Directory,
+  page: Address,
+  step: Step,
+  address: Address,
+) -> Bool {
+  directory.is_address_of(address, page) or step.claims(address, directory.index_name)
 }
 
 // Whether this is what has to become of a link whose page stays, moves or is merged.
@@ -100,7 +109,7 @@ pub fn relinks(
     invariant are_sound(found, directory, links, plan, hosts)
     invariant every done, its_step in plan.steps {
       every address: Address {
-        if not _rest.has(done) and touches(directory, done, its_step, address) {
+        if not _rest.has(done) and affects_links_to(directory, done, its_step, address) {
           searched.has(address)
         }
       }
@@ -119,7 +128,7 @@ pub fn relinks(
     }
 
     spec earlier = found
-    affected = affected_by(directory, links, page, step, hosts, edit searched)
+    affected = unsearched_links(directory, links, page, step, hosts, edit searched)
     for at, link in affected {
       invariant are_sound(found, directory, links, plan, hosts)
       invariant every other, _ in earlier { found.has(other) }
@@ -167,13 +176,9 @@ fn in_order(found: Map<Link, Relink>) -> List<Relink> {
   found.keys().sorted().map(link => found[link])
 }
 
-// Whether a step affects the links to this address.
-spec fn touches(directory: Directory, page: Address, step: Step, address: Address) -> Bool {
-  directory.is_address_of(address, page) or step.claims(address, directory.index_name)
-}
-
-// Thousands of moves may claim one address, so the links to it are looked up only for the first.
-fn affected_by(
+// The links on a step's page, and the links to each address that the step affects and that isn't in
+// `searched` yet. Thousands of moves may claim one address, so its links are looked up only once.
+fn unsearched_links(
   directory: Directory,
   links: Links,
   page: Address,
@@ -187,7 +192,7 @@ fn affected_by(
 
   claim every address: Address {
     searched.has(address)
-      == ((old searched).has(address) or touches(directory, page, step, address))
+      == ((old searched).has(address) or affects_links_to(directory, page, step, address))
   }
 
   claim every link: Link {

@@ -183,7 +183,10 @@ fn takeover_lines(directory: Directory, plan: Plan, page: Address, step: Step) -
   for address in step.claimed(plan.index_name) {
     entry = directory.entries.get(address) else continue
 
-    // On a site with aliases, some of what a move claims may be its page's own.
+    // With aliases, a move may claim its page's own addresses along with another's, and those get
+    // no line. Without them it claims only its destination, which was another's when the step was
+    // staged, so that's always listed, as it was before INDEX was added. It can only have become
+    // the page's own through a publication that made this step stale.
     if plan.index_name is none or directory.is_anothers(address, page) {
       lines.push(reply.takeover_line(address, entry))
     }
@@ -296,7 +299,10 @@ fn redirect_lines(directory: Directory, plan: Plan, edit budget: Budget) -> List
       if plan.arrivals.has(address) { continue }
       entry = directory.entries.get(address) else panic("no address is ever forgotten")
       after = entry.after(plan, address)
-      if after is :alias(_) { continue }  // A leftover step's page has become an alias.
+
+      // Another publication may have moved the page since this step was staged, as from /x to /x/,
+      // and left an alias at its address. The step is then `not_live`, and an alias gets no line.
+      if after is :alias(_) { continue }
       line = reply.entry_line(address, after)
       budget.spend(line.size + page.size)
       lines.push(line)

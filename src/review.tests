@@ -146,7 +146,7 @@ test "another site's link that reaches a page until the takeover gets only a bre
   expect console.reviewed("divert") == ""
 }
 
-test "a leftover step for a page that's already gone diverts nothing" {
+test "a step for a page that's already gone diverts nothing" {
   var console = console_after("PUT /b B\nREFERRERS /b https://x.org/\nOPEN Slow\nRETIRE /b GONE")
   _ = console.publish("RETIRE /b GONE")
   console.run("RESUME 1")

@@ -170,7 +170,7 @@ test "a transfer doesn't let TAKEOVER cover an address that was free when it was
   expect console.send("TRANSFER /x 1").contains("\nproblem /x takeover /n ")
 }
 
-test "a leftover step can be transferred, even if its address has become an alias" {
+test "a step whose page has left can be transferred, even if its address has become an alias" {
   var console = two_change_sets("", "INDEX index.html\nRETIRE /x")
   _ = console.publish("MOVE /x " + each("/y", "/x/"))
   console.run("RESUME 2")

@@ -45,8 +45,7 @@ pub fn after_zoology_takes_a(steps: Str) -> TestConsole {
     OPEN One
     {steps}
     """)
-  _ = console.publish("MOVE /a /m\nMOVE /z /a TAKEOVER")
-  console.run("RESUME 1")
+  console.publish_elsewhere("MOVE /a /m\nMOVE /z /a TAKEOVER")
   console
 }
 
@@ -70,6 +69,11 @@ pub fn TestConsole.counted_size(self) -> Int {
   Review(@state, @session.change_id(), @session.hosts).size
 }
 
+// The lines that begin with one of these words.
+pub fn lines_of(output: Str, words: [Str]) -> List<Text> {
+  output.lines().filter(line => words.has(line.cut(' ').0)).map(line => copy line)
+}
+
 pub fn publish_line(review: Str) -> Text {
   review.cut_text("\nOK ready; send ").1 else panic("the change set isn't ready: {review}")
 }
@@ -79,6 +83,13 @@ pub fn TestConsole.publish(edit self, script: Str) -> Text {
   @run("OPEN Reorganization\n{script}")
   line = @approve()
   @send(line)
+}
+
+// Publishes these steps in another change set, and goes back to the one that was being worked in.
+pub fn TestConsole.publish_elsewhere(edit self, steps: Str) {
+  id = @session.change_id()
+  expect @publish(steps).contains("\nOK published ")
+  @run("RESUME {id}")
 }
 
 // Returns the word that follows ERR.

@@ -35,7 +35,7 @@ test "the store refuses an alias that's missing, doesn't lead to its page or out
 }
 
 // Pages /a, /b and /c, where /a used to be at /was-a.
-fn small_site() -> Directory {
+fn directory_with_history() -> Directory {
   var directory = Directory()
   for page in ["/was-a", "/b", "/c"] { directory.put_page(Address(page), Title("Once {page}")) }
 
@@ -47,14 +47,14 @@ fn small_site() -> Directory {
 fn plan_of(steps: List<(Address, Step)>) -> Plan { Plan(Map.of_pairs(steps), none) }
 
 fn table_after(steps: List<(Address, Step)>) -> Text {
-  var directory = small_site()
+  var directory = directory_with_history()
   directory.reorganize(plan_of(steps))
   reply.redirect_table(directory).join(", ")
 }
 
 // The conflict of the last step, which has to stop the whole plan.
 fn last_conflict(steps: List<(Address, Step)>) -> Conflict? {
-  var directory = small_site()
+  var directory = directory_with_history()
   (page, step) = steps[steps.size - 1]
   expect directory.reorganize(plan_of(steps)) fails :blocked
   directory.conflict(plan_of(steps), page, step)
@@ -73,7 +73,7 @@ test "a page can go back to its own former address without a loop" {
 }
 
 test "the address of a page that was merged in isn't the survivor's own" {
-  var directory = small_site()
+  var directory = directory_with_history()
   directory.reorganize(plan_of([("/a", :merge("/b"))]))
   expect directory.is_anothers(each("/a", "/was-a"), "/b")
 }

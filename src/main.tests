@@ -3,7 +3,7 @@ import tasks
 import server/scenarios {
   checkpoint, power_loss, send_sigterm, set_disk_fault, start, wait, write_bytes,
 }
-import ./console { publish_line }
+import ./console { lines_of, publish_line }
 
 with scenarios
 
@@ -310,10 +310,7 @@ test "whatever fails, a publication is saved whole or not at all, and a confirme
 // The lines for a change set's steps. RESUME is a write, so it waits for any save that's going on.
 fn steps_in(connection: Str, number: Int) -> List<Text> {
   run_script(connection, "RESUME {number}")
-  send(connection, "REVIEW")
-    .lines()
-    .filter(line => line.cut(' ').0 is "move" | "merge" | "retire")
-    .map(line => copy line)
+  lines_of(send(connection, "REVIEW"), ["move", "merge", "retire"])
 }
 
 test "a transfer outlasts a restart, with its TAKEOVER" {

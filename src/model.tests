@@ -4,7 +4,7 @@
 import random
 import url
 import ./budget { bytes_per_item }
-import ./console { console_after, publish_line, TestConsole }
+import ./console { console_after, lines_of, publish_line, TestConsole }
 
 const addresses: List<Text> = [
   "/", "/a", "/a/", "/a/b", "/a/b/", "/a/b/c", "/b", "/b/", "/b/a", "/b/c", "/c", "/c/", "/c/a",
@@ -41,10 +41,6 @@ type Model {
 
 fn pick<T: Copy + Owned>(edit rng: random.Rng, choices: [T]) -> T {
   choices[rng.below(choices.size)]
-}
-
-fn lines_of(output: Str, words: [Str]) -> List<Text> {
-  output.lines().filter(line => words.has(line.cut(' ').0)).map(line => copy line)
 }
 
 // The path that a browser asks this site for.

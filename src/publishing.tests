@@ -1,7 +1,7 @@
 import ./console { console_after, indexed_site, TestConsole }
 import ./change_sets { ChangeId }
 
-fn small_site() -> TestConsole {
+fn linked_site() -> TestConsole {
   console_after("""
     PUT / Home
     PUT /x/a A
@@ -13,7 +13,7 @@ fn small_site() -> TestConsole {
 }
 
 test "publishing prints the edits and the whole table, with earlier reorganizations flattened" {
-  var console = small_site()
+  var console = linked_site()
   _ = console.publish("MOVE /x/a /x/first")
   expect console.publish("MOVE /x/first /x/second") == """
     move /x/first /x/second
@@ -29,7 +29,7 @@ test "publishing prints the edits and the whole table, with earlier reorganizati
 }
 
 test "a merge carries a page's links along, and a retirement drops them" {
-  var console = small_site()
+  var console = linked_site()
   _ = console.publish("MERGE /x/a /y/b")
   expect console.send("SHOW /y/b") == """
     page /y/b B
@@ -57,14 +57,14 @@ test "pages that swap addresses keep their own links" {
 }
 
 test "a change set that's empty, or has a problem or a question, can't be published with any code" {
-  var console = small_site()
+  var console = linked_site()
   console.run("OPEN Trouble\n" + each("", "MOVE /x/a /y/b", "RETIRE /x/a"))
   code = Review(console.state, ChangeId(1), []).code()
   expect console.rejection("PUBLISH {code}") == "blocked"
 }
 
 test "a code lasts only until its review would read differently" {
-  var console = small_site()
+  var console = linked_site()
   console.run("OPEN Renaming\nMOVE /x/a /x/c")
   line = console.approve()
   console.run("PUT /unrelated Unrelated")
@@ -82,8 +82,7 @@ test "a step is held back if another change set gave one of its addresses to a d
   console.run("OPEN Slow\n{step}\nMOVE /d /unrelated")
   line = console.approve()
 
-  _ = console.publish("MOVE /a /b TAKEOVER\nMOVE /b /a TAKEOVER")
-  console.run("RESUME 1")
+  console.publish_elsewhere("MOVE /a /b TAKEOVER\nMOVE /b /a TAKEOVER")
   expect console.rejection(line) == "blocked"
   expect console.send("REVIEW").contains(" stale another change set has altered /a;")
 
@@ -93,8 +92,7 @@ test "a step is held back if another change set gave one of its addresses to a d
 
 test "a step for a page that another change set has moved has to be undone" {
   var console = console_after("PUT /a A\nPUT /b B\nPUT /c C\nOPEN Slow\nRETIRE /a\nMERGE /b /c")
-  _ = console.publish("MOVE /a /x\nMOVE /c /y")
-  console.run("RESUME 1")
+  console.publish_elsewhere("MOVE /a /x\nMOVE /c /y")
   problems = console.send("REVIEW")
   expect problems.contains("problem /a not_live ")
     and problems.contains("problem /b no_successor /c ")
@@ -105,12 +103,6 @@ test "a step for a page that another change set has moved has to be undone" {
 // Runs a script in change set 1, on a site of four pages.
 fn with_staged(script: Str) -> TestConsole {
   console_after("PUT /b B\nPUT /c C\nPUT /d D\nPUT /e E\nOPEN Slow\n{script}")
-}
-
-// Publishes these steps in another change set, and goes back to the first.
-fn TestConsole.publish_elsewhere(edit self, steps: Str) {
-  expect @publish(steps).contains("\nOK published ")
-  @run("RESUME 1")
 }
 
 const b_is_stale = "problem /b stale another change set has altered /b; stage this again or UNDO it"
@@ -180,12 +172,11 @@ test "a code doesn't cover a takeover whose loser has changed, or another site's
     console_after("PUT /a A\nPUT /b B\nPUT /c C\nFORMER /old /b\nOPEN Slow\nMOVE /a /old TAKEOVER")
   line = console.approve()
   if each(true, false) {
-    _ = console.publish("MERGE /b /c")
+    console.publish_elsewhere("MERGE /b /c")
   } else {
     console.run("REFERRERS /old https://news.org/story")
   }
 
-  console.run("RESUME 1")
   expect console.rejection(line) == "changed"
 }
 

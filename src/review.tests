@@ -1,8 +1,8 @@
-import ./console { after_zoology_takes_a, console_after, indexed_site, TestConsole }
+import ./console { after_zoology_takes_a, console_after, indexed_site, lines_of, TestConsole }
 
 // The review's lines that begin with this word.
 fn TestConsole.reviewed(edit self, word: Str) -> Text {
-  @send("REVIEW").lines().filter(line => line.starts_with("{word} ")).join("\n")
+  lines_of(@send("REVIEW"), [word]).join("\n")
 }
 
 test "a move rewrites the links to a page and the relative links on it, and no others" {
@@ -148,8 +148,7 @@ test "another site's link that reaches a page until the takeover gets only a bre
 
 test "a step for a page that's already gone diverts nothing" {
   var console = console_after("PUT /b B\nREFERRERS /b https://x.org/\nOPEN Slow\nRETIRE /b GONE")
-  _ = console.publish("RETIRE /b GONE")
-  console.run("RESUME 1")
+  console.publish_elsewhere("RETIRE /b GONE")
   expect console.reviewed("problem").starts_with("problem /b not_live ")
   expect console.reviewed("break") == "break https://x.org/ /b"
   expect console.reviewed("divert") == ""
@@ -324,8 +323,7 @@ test "a page's own address gets no takeover line, even if its move takes another
 
 test "a destination that has become the page's own keeps its takeover line, but only before INDEX" {
   var console = console_after("PUT /a A\nPUT /b B\nOPEN One\nMOVE /a /b TAKEOVER")
-  _ = console.publish("MOVE /a /c\nMOVE /b /a TAKEOVER")
-  console.run("RESUME 1")
+  console.publish_elsewhere("MOVE /a /c\nMOVE /b /a TAKEOVER")
   rest = """
     redirect /a /b
     problem /a stale another change set has altered /a; stage this again or UNDO it

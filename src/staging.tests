@@ -140,8 +140,7 @@ fn with_stale_retirement() -> TestConsole {
     OPEN One
     RETIRE /old/*
     """)
-  _ = console.publish("MERGE /adm /old/b")
-  console.run("RESUME 1")
+  console.publish_elsewhere("MERGE /adm /old/b")
   console
 }
 

@@ -149,7 +149,7 @@ test "a stale step is still stale after a transfer, until it's staged again" {
     ("MOVE /x /y", "MOVE /x /astro/ TAKEOVER\nMOVE /astro/ /x TAKEOVER"),
   )
   var console = two_change_sets("", step)
-  _ = console.publish(published)
+  console.publish_elsewhere(published)
   console.run("OPEN Newer\nRESUME 2")
   expect console.send("TRANSFER /x 4").contains("\nproblem /x stale ")
   console.run("RESUME 4")
@@ -172,8 +172,7 @@ test "a transfer doesn't let TAKEOVER cover an address that was free when it was
 
 test "a step whose page has left can be transferred, even if its address has become an alias" {
   var console = two_change_sets("", "INDEX index.html\nRETIRE /x")
-  _ = console.publish("MOVE /x " + each("/y", "/x/"))
-  console.run("RESUME 2")
+  console.publish_elsewhere("MOVE /x " + each("/y", "/x/"))
   expect console.send("TRANSFER /x 1").starts_with("retire /x\nproblem /x not_live ")
 }
 

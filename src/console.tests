@@ -32,20 +32,25 @@ pub fn indexed_site(script: Str = "") -> TestConsole {
     """)
 }
 
-// Change set 1 has these steps, and since then another has moved Admissions from /a to /m, and
-// Zoology from /z to /a.
-pub fn after_zoology_takes_a(steps: Str) -> TestConsole {
+// Runs a script in change set 1, on a site of four pages.
+pub fn with_staged(script: Str) -> TestConsole {
+  console_after("PUT /b B\nPUT /c C\nPUT /d D\nPUT /e E\nOPEN Slow\n{script}")
+}
+
+// Runs one script in change set 1, and then another in change set 2.
+pub fn two_change_sets(first: Str, second: Str) -> TestConsole {
   var console = console_after("""
-    PUT /a Admissions
-    PUT /b Apply
-    PUT /z Zoology
-    PUT /p Home
-    LINKS /p /b
-    FORMER /old GONE
-    OPEN One
-    {steps}
+    PUT /astro/ Astronomy
+    PUT /astro/news/a A
+    PUT /astro/news/b B
+    PUT /astro/staff Staff
+    PUT /physics/ Physics
+    PUT /x X
+    LINKS /physics/ /astro/news/a /astro/staff
+    OPEN Later
+    {first}
     """)
-  console.publish_elsewhere("MOVE /a /m\nMOVE /z /a TAKEOVER")
+  console.run("OPEN Now\n{second}")
   console
 }
 
@@ -72,6 +77,11 @@ pub fn TestConsole.counted_size(self) -> Int {
 // The lines that begin with one of these words.
 pub fn lines_of(output: Str, words: [Str]) -> List<Text> {
   output.lines().filter(line => words.has(line.cut(' ').0)).map(line => copy line)
+}
+
+// The review's lines that begin with this word.
+pub fn TestConsole.reviewed(edit self, word: Str) -> Text {
+  lines_of(@send("REVIEW"), [word]).join("\n")
 }
 
 pub fn publish_line(review: Str) -> Text {

@@ -1,4 +1,4 @@
-import ./console { console_after, indexed_site, TestConsole }
+import ./console { console_after, indexed_site, TestConsole, with_staged }
 import ./change_sets { ChangeId }
 
 fn linked_site() -> TestConsole {
@@ -76,87 +76,6 @@ test "a code lasts only until its review would read differently" {
   expect console.rejection(line) == "changed"
 }
 
-test "a step is held back if another change set gave one of its addresses to a different page" {
-  var console = console_after("PUT /a A\nPUT /b B\nPUT /c C\nPUT /d D")
-  step = each("RETIRE /a GONE", "MERGE /c /a", "MOVE /c /a TAKEOVER\nMOVE /a /e")
-  console.run("OPEN Slow\n{step}\nMOVE /d /unrelated")
-  line = console.approve()
-
-  console.publish_elsewhere("MOVE /a /b TAKEOVER\nMOVE /b /a TAKEOVER")
-  expect console.rejection(line) == "blocked"
-  expect console.send("REVIEW").contains(" stale another change set has altered /a;")
-
-  console.run(step)
-  expect console.approve().starts_with("PUBLISH ")
-}
-
-test "a step for a page that another change set has moved has to be undone" {
-  var console = console_after("PUT /a A\nPUT /b B\nPUT /c C\nOPEN Slow\nRETIRE /a\nMERGE /b /c")
-  console.publish_elsewhere("MOVE /a /x\nMOVE /c /y")
-  problems = console.send("REVIEW")
-  expect problems.contains("problem /a not_live ")
-    and problems.contains("problem /b no_successor /c ")
-  console.run("UNDO /a\nMERGE /b /y")
-  expect console.approve().starts_with("PUBLISH ")
-}
-
-// Runs a script in change set 1, on a site of four pages.
-fn with_staged(script: Str) -> TestConsole {
-  console_after("PUT /b B\nPUT /c C\nPUT /d D\nPUT /e E\nOPEN Slow\n{script}")
-}
-
-const b_is_stale = "problem /b stale another change set has altered /b; stage this again or UNDO it"
-
-test "a retirement is held back once its page has taken in another, until it's staged again" {
-  var console = with_staged("RETIRE /b GONE")
-  line = console.approve()
-  console.publish_elsewhere(each("MERGE /c /b", "RETIRE /c /b"))
-  expect console.send("REVIEW").ends_with("\n{b_is_stale}\nOK not ready: 1 problem and 0 questions")
-  expect console.rejection(line) == "blocked"
-  expect console.send("FIND /c") == "redirect /c /b\nOK found"
-
-  console.run("RETIRE /b GONE")
-  expect console.send("REVIEW").starts_with("retire /b GONE\ngone /b\ngone /c\nOK ready")
-
-  console.publish_elsewhere("MERGE /d /b")
-  expect console.send("REVIEW").contains(b_is_stale)
-}
-
-test "such a retirement names its own page, even if its successor has changed too, and can be undone" {
-  var console = with_staged("RETIRE /b /d")
-  console.publish_elsewhere("MERGE /c /b\n" + each("", "MOVE /d /e TAKEOVER\nMOVE /e /d TAKEOVER"))
-  expect console.send("REVIEW").ends_with("\n{b_is_stale}\nOK not ready: 1 problem and 0 questions")
-  console.run("UNDO /b")
-  expect console.send("REVIEW") == "OK nothing is staged"
-}
-
-test "a retirement with no answer goes stale too, and is asked about what its page took in" {
-  var console = with_staged("RETIRE /b")
-  expect console.approve().starts_with("PUBLISH ")
-  console.publish_elsewhere("MERGE /c /b")
-  expect console.send("REVIEW").contains("\n{b_is_stale}\nask /b ")
-  expect console.send("REVIEW").ends_with("\nOK not ready: 1 problem and 1 question")
-}
-
-test "a page that has taken in another can still move, merge or be a successor" {
-  (steps, redirects) = each(
-    ("MOVE /b /n\nRETIRE /d /b", "redirect /b /n\nredirect /c /n\nredirect /d /n"),
-    ("MERGE /b /e", "redirect /b /e\nredirect /c /e"),
-    ("MERGE /d /b", "redirect /c /b\nredirect /d /b"),
-  )
-  var console = with_staged(steps)
-  console.publish_elsewhere("MERGE /c /b")
-  line = console.approve()
-  expect console.send(line).ends_with("\n{redirects}\nOK published change set 1")
-}
-
-test "a retirement that's staged after its page took in another is good, even in an older change set" {
-  var console = with_staged("RETIRE /e GONE")
-  console.publish_elsewhere("MERGE /c /b")
-  console.run("RETIRE /b GONE")
-  expect console.approve().starts_with("PUBLISH ")
-}
-
 test "a report that's saved in parts is printed again whole and in order" {
   var console = console_after("PUT /a A\nPUT /b B")
   link_count = each(98, 99, 100, 1_150)
@@ -227,27 +146,6 @@ test "a takeover of a gone address as an alias is listed, and takes it out of th
     OK published change set 1
     """
   expect console.send("FIND /n") == "alias /n /n/\nOK found"
-}
-
-test "a move is stale once an alias that it claims has changed hands" {
-  var console = indexed_site("FORMER /n GONE\nOPEN Slow\nMOVE /x /n/ TAKEOVER")
-  console.publish_elsewhere("MOVE /astro/staff /n TAKEOVER")
-  console.publish_elsewhere("MOVE /n /m")
-  expect console.send("REVIEW").contains("\nproblem /x stale another change set has altered /n;")
-}
-
-test "a move is stale once its destination has been another page's alias" {
-  var console = indexed_site("OPEN Slow\nMOVE /x /astro TAKEOVER")
-  console.publish_elsewhere("MOVE /astro/ /n/")
-  expect console.send("REVIEW")
-    .contains("\nproblem /x stale another change set has altered /astro;")
-}
-
-test "a step whose page's address has become an alias can still be undone" {
-  var console = indexed_site("OPEN Slow\nRETIRE /x")
-  console.publish_elsewhere("MOVE /x /x/")
-  expect console.send("REVIEW").starts_with("retire /x\nproblem /x not_live ")
-  expect console.send("UNDO /x") == "OK removed 1 step"
 }
 
 test "a change set that was open at INDEX is reviewed under the new rules" {

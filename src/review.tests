@@ -1,9 +1,4 @@
-import ./console { after_zoology_takes_a, console_after, indexed_site, lines_of, TestConsole }
-
-// The review's lines that begin with this word.
-fn TestConsole.reviewed(edit self, word: Str) -> Text {
-  lines_of(@send("REVIEW"), [word]).join("\n")
-}
+import ./console { console_after, indexed_site }
 
 test "a move rewrites the links to a page and the relative links on it, and no others" {
   var console = console_after("""
@@ -388,39 +383,4 @@ test "a link to an alias that's taken over follows its page, or stays for its su
   expect console.reviewed("rewrite") == "rewrite /astro/ /physics /n/index.html"
   console.run("MERGE /physics/ /x")
   expect console.reviewed("rewrite") == "" and console.reviewed("OK").starts_with("OK ready")
-}
-
-const a_is_stale = "problem /a stale another change set has altered /a; stage this again or UNDO it"
-
-test "a stale step is called stale before its other problem, in a review and in a transfer" {
-  var console = after_zoology_takes_a("MOVE /a /old")
-  both = """
-    {a_is_stale}
-    problem /a takeover /old is or was another page's address; MOVE with TAKEOVER to take it
-    """
-  expect console.send("REVIEW").ends_with("\n{both}\nOK not ready: 2 problems and 0 questions")
-
-  console.run("OPEN Three\nRESUME 1")
-  expect console.send("TRANSFER /a 3")
-    == "move /a /old\n{both}\nOK transferred 1 step to change set 3"
-}
-
-test "a stale line names its own page first, and a page that has left gets only not_live" {
-  var console = after_zoology_takes_a("MERGE /a /z\nMOVE /z /y")
-  expect console.send("REVIEW").ends_with("""
-    {a_is_stale}
-    problem /a no_successor /z is no longer a page
-    problem /z not_live it's no longer a page; UNDO this step
-    OK not ready: 3 problems and 0 questions
-    """)
-}
-
-test "a stale line names the successor or the destination, if only that was altered" {
-  var console = after_zoology_takes_a("MERGE /b /z\nMOVE /p /m")
-  expect console.reviewed("problem") == """
-    problem /b stale another change set has altered /z; stage this again or UNDO it
-    problem /b no_successor /z is no longer a page
-    problem /p stale another change set has altered /m; stage this again or UNDO it
-    problem /p occupied /m is a page that stays; MERGE into it, or move or retire it
-    """
 }

@@ -1,4 +1,4 @@
-import ./console { after_zoology_takes_a, console_after, indexed_site, TestConsole }
+import ./console { console_after, indexed_site, TestConsole }
 
 fn with_change_set() -> TestConsole {
   console_after("""
@@ -127,61 +127,7 @@ test "a step can't name a page by an alias, even one that it's about to have or 
   expect console.send("MERGE /x /n/") == "merge /x /physics/\nOK staged 1 step"
 }
 
-// ## Wildcards and stale steps
-
-// Change set 1 retires /old/a and /old/b, and since then /old/b has taken in Admissions.
-fn with_stale_retirement() -> TestConsole {
-  var console = console_after("""
-    PUT /old/a A
-    PUT /old/b B
-    PUT /adm Admissions
-    PUT /p Home
-    LINKS /p /adm /old/a
-    OPEN One
-    RETIRE /old/*
-    """)
-  console.publish_elsewhere("MERGE /adm /old/b")
-  console
-}
-
-test "a wildcard skips a stale retirement, which has to be staged by name" {
-  var console = with_stale_retirement()
-  expect console.send("RETIRE /old/*") == "retire /old/a\nOK staged 1 step"
-  answer = each("GONE", "/p")
-  expect console.send("RETIRE /old/* {answer}") == "retire /old/a {answer}\nOK staged 1 step"
-  expect console.rejection("RETIRE /old/* /p") == "no_match"
-  review = console.send("REVIEW")
-  expect review.contains("\nproblem /old/b stale ")
-  expect review.ends_with("\nOK not ready: 1 problem and 1 question")
-
-  console.run("RETIRE /old/b /p")
-  expect console.send("REVIEW").contains("\nredirect /adm /p\nOK ready; ")
-}
-
-test "a wildcard still undoes or transfers a stale retirement" {
-  var console = with_stale_retirement()
-  console.run("OPEN Three\nRESUME 1\n" + each("UNDO /old/*", "TRANSFER /old/* 3"))
-  expect console.send("REVIEW") == "OK nothing is staged"
-}
-
 // ## Naming a successor by its new address
-
-test "the destination of a stale move names no successor" {
-  var console = after_zoology_takes_a("MOVE /a /n")
-  expect console.send("MERGE /b /n").starts_with("move /a /n\nERR ambiguous ")
-
-  console.run("UNDO /a\nMOVE /m /n")
-  expect console.send("MERGE /b /n") == "merge /b /m\nOK staged 1 step"
-  line = console.approve()
-  published = console.send(line).lines()
-  expect published.has("rewrite /p /b /n") and published.has("redirect /b /n")
-}
-
-test "nor does the destination of a move whose page has left, but a present address does" {
-  var console = after_zoology_takes_a("MOVE /z /n\nMOVE /a /p")
-  expect console.send("MERGE /b /n").starts_with("move /z /n\nERR ambiguous ")
-  expect console.send("MERGE /b /p") == "merge /b /p\nOK staged 1 step"
-}
 
 test "the destination of two moves names no successor, and that's the first reason given" {
   var console = console_after("PUT /a A\nPUT /b B\nPUT /c C\nPUT /d/x X")

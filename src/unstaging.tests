@@ -1,21 +1,4 @@
-import ./console { console_after, publish_line, TestConsole }
-
-// Runs one script in change set 1, and then another in change set 2.
-fn two_change_sets(first: Str, second: Str) -> TestConsole {
-  var console = console_after("""
-    PUT /astro/ Astronomy
-    PUT /astro/news/a A
-    PUT /astro/news/b B
-    PUT /astro/staff Staff
-    PUT /physics/ Physics
-    PUT /x X
-    LINKS /physics/ /astro/news/a /astro/staff
-    OPEN Later
-    {first}
-    """)
-  console.run("OPEN Now\n{second}")
-  console
-}
+import ./console { publish_line, TestConsole, two_change_sets }
 
 // Leaves the console in change set 2.
 fn TestConsole.both_reviews(edit self) -> List<Text> {
@@ -141,28 +124,6 @@ test "a transfer may fill the other change set, but not overfill it" {
   expect console.rejection("TRANSFER /* 1") == "full"
   console.run("TRANSFER /x 1")
   expect console.send("CHANGES") == "open 1 ann 10000 Later\nopen 2 ann 1 Now\nOK 2 change sets"
-}
-
-test "a stale step is still stale after a transfer, until it's staged again" {
-  (step, published) = each(
-    ("RETIRE /x GONE", "MERGE /astro/ /x"),
-    ("MOVE /x /y", "MOVE /x /astro/ TAKEOVER\nMOVE /astro/ /x TAKEOVER"),
-  )
-  var console = two_change_sets("", step)
-  console.publish_elsewhere(published)
-  console.run("OPEN Newer\nRESUME 2")
-  expect console.send("TRANSFER /x 4").contains("\nproblem /x stale ")
-  console.run("RESUME 4")
-  expect console.send("REVIEW").ends_with("\nOK not ready: 1 problem and 0 questions")
-
-  console.run(step)
-  expect console.approve().starts_with("PUBLISH ")
-}
-
-test "a step that's up to date doesn't go stale in an older change set" {
-  var console = two_change_sets("RETIRE /astro/", "MERGE /astro/news/b /x")
-  console.run("{console.approve()}\nOPEN Newer\nRETIRE /x GONE")
-  expect console.send("TRANSFER /x 1") == "retire /x GONE\nOK transferred 1 step to change set 1"
 }
 
 test "a transfer doesn't let TAKEOVER cover an address that was free when it was sent" {

@@ -1,4 +1,54 @@
-import ./console { console_after, TestConsole }
+import ./console { console_after, indexed_site, TestConsole }
+
+test "INDEX gives each folder's page its aliases, and so does PUT from then on" {
+  var console = indexed_site("PUT /index.html Home\nPUT /astro/ Stars")
+  expect console.send("FIND /astro") == "alias /astro /astro/\nOK found"
+  expect console.send("SHOW /astro/") == """
+    page /astro/ Stars
+    alias /astro /astro/
+    alias /astro/index.html /astro/
+    OK found
+    """
+  expect console.send("SHOW /index.html") == "page /index.html Home\nalias / /index.html\nOK found"
+  expect console.send("SHOW /x") == "page /x X\nOK found"
+  expect console.send("TREE /physics/") == "page /physics/ Physics\nOK 1 page"
+  expect console.send("REDIRECTS") == "OK 0 former addresses"
+}
+
+test "the index name is given once" {
+  var console = indexed_site()
+  expect console.send("INDEX %69ndex.html") == "OK saved index.html"
+  expect console.rejection("INDEX default.htm") == "taken"
+  expect console.rejection("INDEX a/b") == "bad_address"
+  expect console.send("FIND /astro/default.htm") == "OK /astro/default.htm was never used"
+}
+
+test "a former folder address brings in the other two, at INDEX or afterwards" {
+  formers = "FORMER /a/ /x\nFORMER /b/index.html GONE\nFORMER /c /x\nFORMER /x/ /x"
+  var console =
+    console_after("PUT /x X\n" + each("{formers}\nINDEX index.html", "INDEX index.html\n{formers}"))
+  expect console.send("REDIRECTS") == """
+    redirect /a /x
+    redirect /a/ /x
+    redirect /a/index.html /x
+    gone /b
+    gone /b/
+    gone /b/index.html
+    redirect /c /x
+    redirect /x/ /x
+    redirect /x/index.html /x
+    OK 9 former addresses
+    """
+}
+
+test "where a folder's two former addresses disagree, /f follows /f/" {
+  var console =
+    console_after("PUT /x X\nFORMER /f/index.html GONE\nFORMER /f/ /x\nINDEX index.html")
+  expect console.send("REDIRECTS")
+    == "redirect /f /x\nredirect /f/ /x\ngone /f/index.html\nOK 3 former addresses"
+}
+
+// ## Clashes
 
 // The lines before ERR clash.
 fn TestConsole.clashes(edit self) -> Text {

@@ -2,26 +2,17 @@
 import exec
 import net
 import settings
-import tasks
-import ./harness { Client, sign_in, start_server }
+import ./harness { Client, load_pages, sign_in, start_server }
 
 const link_count = 100_000
 const move_count = 5_000
 const step_count = 1_000  // for each of the other ways to name an address
 const links_per_page = 5_000
-const client_count = 20
 const time_allowed = 5s
 
 fn load_site(port: net.Port) {
-  _ = tasks.map_index(client_count, first => {
-    var client = sign_in(port)
-    for page in first..link_count by client_count {
-      _ = client.send("PUT /p/{page} Page")
-      _ = client.send("LINKS /p/{page} /news/")
-    }
-
-    for page in first..move_count by client_count { _ = client.send("PUT /astro/{page} Page") }
-  })
+  load_pages(port, link_count, page => ["PUT /p/{page} Page", "LINKS /p/{page} /news/"])
+  load_pages(port, move_count, page => ["PUT /astro/{page} Page"])
 }
 
 // `ending` is how the reply's last line has to begin.

@@ -2,8 +2,10 @@
 import exec
 import net
 import streams
+import tasks
 
 const token: Literal = "0123456789abcdef0123"
+const client_count = 20
 
 pub type Client { socket: net.Conn, lines: streams.LineReader }
 
@@ -44,6 +46,16 @@ fn Client.receive(edit self) -> List<Text> {
 
 pub fn Client.publish(edit self) -> List<Text> {
   @send(@send("REVIEW").last()?.cut_text("; send ").1 else panic("not ready"))
+}
+
+// Sends each page's lines in order, with the pages shared out among many clients.
+pub fn load_pages(port: net.Port, page_count: Int, lines_for: fn(Int) -> List<Text>) {
+  _ = tasks.map_index(client_count, first => {
+    var client = sign_in(port)
+    for page in first..page_count by client_count {
+      for line in lines_for(page) { _ = client.send(line) }
+    }
+  })
 }
 
 pub fn check_count(reply: [Text], word: Str, expected: Int) {

@@ -4,24 +4,18 @@
 import exec
 import net
 import settings
-import tasks
-import ./harness { Client, check_count, sign_in, start_server }
+import ./harness { Client, check_count, load_pages, sign_in, start_server }
 
 const page_count = 10_000
 const links_per_page = 20
 const takeover_count = 200
 const referrers_per_address = 2_500
 const folder_count = 159_866  // With their aliases, these nearly fill the site.
-const client_count = 20
 
 fn load_site(port: net.Port) {
-  _ = tasks.map_index(client_count, first => {
-    var client = sign_in(port)
-    for page in first..page_count by client_count {
-      hrefs = List.filled_by(links_per_page, i => "../astro/{(page + i) % page_count}")
-      _ = client.send("PUT /astro/{page} Page {page}")
-      _ = client.send("LINKS /astro/{page} {hrefs.join(" ")}")
-    }
+  load_pages(port, page_count, page => {
+    hrefs = List.filled_by(links_per_page, i => "../astro/{(page + i) % page_count}")
+    ["PUT /astro/{page} Page {page}", "LINKS /astro/{page} {hrefs.join(" ")}"]
   })
 }
 
@@ -34,15 +28,6 @@ fn stage_takeovers(edit editor: Client) {
     _ = editor.send("REFERRERS /old/{page} {urls}")
     _ = editor.send("MOVE /new/{page} /old/{page} TAKEOVER")
   }
-}
-
-fn load_folders(port: net.Port) {
-  _ = tasks.map_index(client_count, first => {
-    var client = sign_in(port)
-    for folder in first..folder_count by client_count {
-      _ = client.send("PUT /arts/{folder}/ Arts")
-    }
-  })
 }
 
 fn main() {
@@ -63,7 +48,7 @@ fn main() {
   stage_takeovers(edit editor)
   check_count(editor.publish(), "divert", takeover_count * referrers_per_address)
 
-  load_folders(port)
+  load_pages(port, folder_count, folder => ["PUT /arts/{folder}/ Arts"])
   _ = editor.send("INDEX index.html")
 
   _ = exec.stop(server, :kill, 10s)

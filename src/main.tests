@@ -32,6 +32,20 @@ fn send(connection: Str, line: Str) -> Text {
   write_bytes(connection, "{line}\n", 10s).bytes().utf8_lossy().trim_end()
 }
 
+const readme: Str = embed "../README.md"
+
+test "the session in README.md runs as shown" {
+  shown = readme.cut_text("\n    OK hello ann; HELP lists the commands").1 else panic("no session")
+  exchanges = shown.cut_text("\n\n").0.replace("\n    ", "\n").split_text("\n> ").list()
+  expect exchanges.size > 10
+  with_server(() => {
+    for exchange in exchanges[1..] {
+      (line, reply) = exchange.cut('\n')
+      expect reply is some(expected) and send("ann", line) == expected
+    }
+  })
+}
+
 test "a confirmed page survives a power failure" {
   with_server(() => {
     expect send("ann", "PUT /a A") == "OK saved /a"

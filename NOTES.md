@@ -7,7 +7,7 @@
 4. A page's aliases always lead to it, and the redirect table never has a line for one. All that's promised of its address holds for them too: none is forgotten or silently taken over, and a link through one still reaches the same page or its chosen successor.
 5. A page that visitors' links still point at isn't retired until an editor gives it a successor or says that it's gone.
 6. Every recorded link from another site that a publication sends to an unrelated page is listed in its review.
-7. A page that has taken in another is never retired by a step that was staged before it did. A review calls that step stale, as it does every stale step whose page is still there, and only staging the page by name can make such a step good again.
+7. A page that has taken in another is never retired by a step that was staged before it did. A review calls that step stale, as it does every stale step whose page is still there, and only staging the page by name can make a stale step good again.
 8. What's published is what was reviewed. It's saved whole or not at all, and a confirmed publication survives a crash.
 9. A transfer never loses, doubles or overwrites a step. Its steps all go across or none do, even in a crash.
 10. Only a signed-in editor can see or change anything.
